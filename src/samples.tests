@@ -1,5 +1,6 @@
 // Values that the tests of several modules share.
-import ./terms { Cutoff, Terms }
+import ./head_count { HeadCount }
+import ./terms { Cutoff, Guests, Terms }
 
 pub const ten_percent = Cutoff { hours_before: 336, allowance_percent: 10 }
 pub const five_percent = Cutoff { hours_before: 168, allowance_percent: 5 }
@@ -10,4 +11,14 @@ pub const hotel_terms = Terms {
   cutoffs: [ten_percent, five_percent, rise_only],
   consent_hours_before: 72,
   overset_percent: 3,
+}
+
+pub const dinner_menu: List<Text> = ["beef", "fish"]
+
+pub fn meals(beef: Guests, fish: Guests) -> Map<Text, Guests> {
+  Map.of_pairs([("beef", beef), ("fish", fish)])
+}
+
+pub fn diners(guests: Guests, beef: Guests = 0, fish: Guests = 0) -> HeadCount {
+  HeadCount(dinner_menu, guests, meals(beef, fish))
 }
