@@ -1,3 +1,9 @@
 // Why an entry wasn't recorded.
 
-pub type Refusal = unknown_meal(Text) | more_choices_than_guests
+pub type Refusal =
+  | unknown_meal(Text)
+  | more_choices_than_guests
+  | repeated_id(Text)
+  | not_awaiting(id: Text)
+  | out_of_order(latest: Moment)
+  | already_started

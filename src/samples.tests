@@ -22,3 +22,5 @@ pub fn meals(beef: Guests, fish: Guests) -> Map<Text, Guests> {
 pub fn diners(guests: Guests, beef: Guests = 0, fish: Guests = 0) -> HeadCount {
   HeadCount(dinner_menu, guests, meals(beef, fish))
 }
+
+pub const dinner_time = Moment.from_seconds(1_812_823_200)  // 2027-06-12T18:00:00Z

@@ -1,0 +1,150 @@
+// One function of an event, such as a lunch or a reception, as its counts and answers arrive.
+import ./guarantee { Guarantee }
+import ./head_count { HeadCount }
+import ./numbers { Numbers }
+import ./refusal { Refusal }
+import ./terms { Cutoff, Guests, Terms }
+
+// A late count whose increases wait for the kitchen's answer.
+pub data Request { id: Text, at: Moment, count: HeadCount }
+
+pub type Function {
+  pub readonly starts: Moment,
+  pub readonly menu: List<Text>,
+  pub readonly terms: Terms,
+  pub readonly agreed: HeadCount,  // The client's count, less any increase that lacks consent.
+  pub readonly guarantee: Guarantee,
+  pub readonly request: Request? = none,
+  pub readonly latest: Moment? = none,  // The time of the latest count or answer.
+  count_ids: Set<Text> = Set(),
+}
+  claim @agreed.guests <= @guarantee.guests and @agreed.choices.size == @menu.size
+
+  // A request's reductions have been applied already, so only increases wait.
+  claim if @request is some(request) { only_adds(request.count, @agreed) }
+
+  claim if @guarantee.period is some(cutoff) {
+    @latest is some(latest) and @terms.cutoff_at(@starts - latest) == cutoff
+  }
+
+  // Once it's late, nothing but the kitchen's acceptance gives it more to cook. `settle` is a
+  // private helper, and the claim covers its callers.
+  claim every method except [accept, settle] {
+    if @latest is some(latest) and @terms.needs_consent(@starts - latest) {
+      asks_no_more(@numbers(), (old self).numbers())
+    }
+  }
+
+spec fn only_adds(count: HeadCount, base: HeadCount) -> Bool {
+  count.guests >= base.guests
+    and count.choices.size == base.choices.size
+    and every i, choice in count.choices { choice.guests >= base.choices[i].guests }
+}
+
+spec fn asks_no_more(now: Numbers, before: Numbers) -> Bool {
+  now.guarantee <= before.guarantee
+    and now.prepare <= before.prepare
+    and now.choices.size == before.choices.size
+    and every i, choice in now.choices { choice.guests <= before.choices[i].guests }
+}
+
+pub fn Function.new(starts: Moment, take menu: List<Text>, take terms: Terms) -> Function {
+  agreed = HeadCount.nobody(menu)
+  Function { starts, menu, terms, agreed, guarantee: Guarantee() }
+}
+
+fn Function.period(self, at: Moment) -> Cutoff? { @terms.cutoff_at(@starts - at) }
+fn Function.is_late(self, at: Moment) -> Bool { @terms.needs_consent(@starts - at) }
+pub fn Function.has_started(self, at: Moment) -> Bool { at > @starts }
+pub fn Function.numbers(self) -> Numbers { Numbers(@agreed, @guarantee.guests, @terms) }
+
+// Returns how far a count that's sent at this time could lower the guarantee.
+pub fn Function.reduction_available(self, at: Moment) -> Guests {
+  require at >= (@latest else at)
+
+  if @has_started(at) { 0 } else { @guarantee.reduction_available(@period(at)) }
+}
+
+fn Function.check_time(self, at: Moment) {
+  claim succeeds == ((@latest else at) <= at <= @starts)
+
+  if @has_started(at) { fail Refusal.already_started }
+  if @latest is some(latest) and at < latest { fail Refusal.out_of_order(latest) }
+}
+
+// Records the client's whole count, which replaces their last one and any request that's waiting.
+pub fn Function.submit(edit self, at: Moment, id: Str, guests: Guests, meals: Map<Text, Guests>) {
+  claim if fails { identical(self, old self) }
+  claim if succeeds { @latest == at }
+
+  // The client gets all of the reduction that was shown as available, and no more.
+  claim if succeeds and guests <= old @guarantee.guests {
+    @guarantee.guests == max(guests, old @guarantee.guests - (old self).reduction_available(at))
+  }
+
+  // The client never has to pay for a rise that they didn't ask for.
+  claim @guarantee.guests <= max(guests, old @guarantee.guests)
+
+  // No count is lost: it's agreed in full, or it's late and waits for the kitchen.
+  claim if succeeds {
+    match @request {
+      none => @agreed == HeadCount(@menu, guests, meals)
+      some(request) =>
+        @is_late(at) and request.id == id and request.count == HeadCount(@menu, guests, meals)
+    }
+  }
+
+  if @count_ids.has(id) { fail Refusal.repeated_id(id) }
+  @check_time(at)
+  asked = HeadCount(@menu, guests, meals)
+
+  granted = if @is_late(at) { asked.capped(@guarantee.guests, @agreed.choices) } else { asked }
+  @settle(at, granted, wanted_guarantee: granted.guests)
+  @count_ids.add(id)
+  if granted != asked { @request = Request { id, at, count: asked } }
+}
+
+// The kitchen names the request, so that an answer to an old one can't commit it to a newer one.
+pub fn Function.accept(edit self, at: Moment, id: Str) {
+  claim if fails { identical(self, old self) }
+  claim succeeds == (old self).can_answer(at, id)
+  claim if succeeds { old @request is some(request) and @agreed == request.count }
+  claim if succeeds { @request is none }
+  claim @guarantee.guests == max(old @guarantee.guests, @agreed.guests)
+
+  count = @requested_count(at, id)
+
+  // An answer never lowers the guarantee, which would spend an allowance that is the client's.
+  @settle(at, count, wanted_guarantee: max(count.guests, @guarantee.guests))
+}
+
+pub fn Function.decline(edit self, at: Moment, id: Str) {
+  claim if fails { identical(self, old self) }
+  claim succeeds == (old self).can_answer(at, id)
+  claim if succeeds { @request is none }
+  claim @numbers() == (old self).numbers()
+
+  _ = @requested_count(at, id)
+  @settle(at, @agreed, wanted_guarantee: @guarantee.guests)
+}
+
+spec fn Function.can_answer(self, at: Moment, id: Str) -> Bool {
+  @request is some(request) and request.id == id and (@latest else at) <= at <= @starts
+}
+
+fn Function.requested_count(self, at: Moment, id: Str) -> HeadCount {
+  @check_time(at)
+  if @request is some(request) and request.id == id { return request.count }
+  fail Refusal.not_awaiting(id)
+}
+
+// Every count and answer takes effect through here.
+fn Function.settle(edit self, at: Moment, take count: HeadCount, wanted_guarantee: Guests) {
+  proved require (@latest else at) <= at
+  proved require count.guests <= wanted_guarantee and count.choices.size == @menu.size
+
+  @guarantee.move_toward(wanted_guarantee, @period(at))
+  @agreed = count
+  @request = none
+  @latest = at
+}

@@ -1,0 +1,98 @@
+import ./samples { diners, dinner_menu, dinner_time, hotel_terms, meals }
+
+// Returns a dinner for 100 guests, of whom 60 chose beef and 30 fish before any cutoff.
+fn booked_dinner() -> Function {
+  var dinner = Function(dinner_time, dinner_menu, hotel_terms)
+  dinner.submit(dinner_time - 400h, "first", 100, meals(60, 30))
+  dinner
+}
+
+test "an early increase needs no consent" {
+  var dinner = booked_dinner()
+  dinner.submit(dinner_time - 72h, "more", 120, meals(70, 40))
+  expect dinner.numbers().guarantee == 120 and dinner.request is none
+}
+
+test "a cut beyond the allowance lowers the guarantee only as far as it may go" {
+  var dinner = booked_dinner()
+  expect dinner.reduction_available(dinner_time - 300h) == 10
+  dinner.submit(dinner_time - 300h, "cut", 70, meals(40, 30))
+  expect (dinner.numbers().expected, dinner.numbers().guarantee) == (70, 90)
+  expect dinner.reduction_available(dinner_time - 168h) == 0
+  expect dinner.reduction_available(dinner_time - 167h) == 4
+}
+
+test "a late increase binds only once it's accepted" {
+  var dinner = booked_dinner()
+  dinner.submit(dinner_time - 24h, "more", 110, meals(70, 30))
+  expect dinner.numbers() == booked_dinner().numbers()
+  expect dinner.request?.count == diners(110, beef: 70, fish: 30)
+
+  dinner.accept(dinner_time - 20h, "more")
+  expect dinner.agreed == diners(110, beef: 70, fish: 30) and dinner.request is none
+  expect (dinner.numbers().guarantee, dinner.numbers().prepare) == (110, 114)
+}
+
+test "a declined increase can't be accepted later" {
+  var dinner = booked_dinner()
+  dinner.submit(dinner_time - 24h, "more", 110, meals(70, 30))
+  dinner.decline(dinner_time - 20h, "more")
+  expect dinner.accept(dinner_time - 19h, "more") fails :not_awaiting("more")
+  expect dinner.numbers() == booked_dinner().numbers()
+}
+
+test "an answer to a replaced request doesn't settle the new one" {
+  var dinner = booked_dinner()
+  dinner.submit(dinner_time - 24h, "two more", 102, meals(60, 30))
+  dinner.submit(dinner_time - 23h, "fifty more", 150, meals(60, 30))
+  expect dinner.accept(dinner_time - 22h, "two more") fails :not_awaiting("two more")
+  expect dinner.decline(dinner_time - 22h, "two more") fails :not_awaiting("two more")
+  expect dinner.numbers().guarantee == 100 and dinner.request?.id == "fifty more"
+}
+
+test "going back to the agreed count withdraws a request" {
+  var dinner = booked_dinner()
+  dinner.submit(dinner_time - 24h, "more", 110, meals(60, 30))
+  dinner.submit(dinner_time - 23h, "never mind", 100, meals(60, 30))
+  expect dinner.request is none and dinner.numbers() == booked_dinner().numbers()
+}
+
+test "a late count's reductions apply while its increases wait" {
+  var dinner = booked_dinner()
+  dinner.submit(dinner_time - 60h, "swap", 97, meals(50, 37))
+  expect dinner.agreed == diners(97, beef: 50, fish: 30) and dinner.numbers().guarantee == 97
+  dinner.accept(dinner_time - 10h, "swap")
+  expect dinner.agreed == diners(97, beef: 50, fish: 37) and dinner.numbers().guarantee == 97
+}
+
+test "late guests who are already paid for need no consent" {
+  var dinner = booked_dinner()
+  dinner.submit(dinner_time - 24h, "fewer", 90, meals(60, 30))
+  dinner.submit(dinner_time - 23h, "back again", 100, meals(60, 30))
+  expect dinner.request is none and dinner.numbers().expected == 100
+}
+
+test "an acceptance in a later period doesn't spend that period's allowance" {
+  var dinner =
+    Function(dinner_time, dinner_menu, Terms { ..hotel_terms, consent_hours_before: 336 })
+  dinner.submit(dinner_time - 400h, "first", 100, meals(0, 0))
+  dinner.submit(dinner_time - 200h, "fewer, with fish", 50, meals(0, 5))
+  dinner.accept(dinner_time - 100h, "fewer, with fish")
+  expect dinner.numbers().guarantee == 90 and dinner.reduction_available(dinner_time - 100h) == 4
+}
+
+test "a count that's repeated, backdated or after the start is refused" {
+  var dinner = booked_dinner()
+  expect dinner.submit(dinner_time - 1h, "first", 5, Map()) fails :repeated_id("first")
+  expect dinner.submit(dinner_time - 401h, "second", 5, Map()) fails :out_of_order(_)
+  expect dinner.submit(dinner_time + 1ms, "second", 5, Map()) fails :already_started
+  dinner.submit(dinner_time, "second", 101, Map())
+  expect dinner.accept(dinner_time + 1ms, "second") fails :already_started
+}
+
+test "no reduction is available after the start" {
+  var dinner = Function(dinner_time, [], Terms { ..hotel_terms, cutoffs: [] })
+  dinner.submit(dinner_time - 400h, "first", 100, Map())
+  expect dinner.reduction_available(dinner_time) == 100
+  expect dinner.reduction_available(dinner_time + 1ms) == 0
+}
