@@ -3,6 +3,7 @@ import ./guarantee { Guarantee }
 import ./head_count { HeadCount }
 import ./numbers { Numbers }
 import ./refusal { Refusal }
+import ./revisions { Revisions }
 import ./terms { Cutoff, Guests, Terms }
 
 // A late count whose increases wait for the kitchen's answer.
@@ -14,6 +15,7 @@ pub type Function {
   pub readonly terms: Terms,
   pub readonly agreed: HeadCount,  // The client's count, less any increase that lacks consent.
   pub readonly guarantee: Guarantee,
+  pub readonly revisions: Revisions,
   pub readonly request: Request? = none,
   pub readonly latest: Moment? = none,  // The time of the latest count or answer.
   count_ids: Set<Text> = Set(),
@@ -26,6 +28,15 @@ pub type Function {
   claim if @guarantee.period is some(cutoff) {
     @latest is some(latest) and @terms.cutoff_at(@starts - latest) == cutoff
   }
+
+  // The numbers never change without a revision that tells the departments.
+  claim match @revisions.issued.last() {
+    some(revision) => revision.numbers == Numbers(@agreed, @guarantee.guests, @terms)
+    none => @guarantee.guests == 0
+  }
+
+  // A revision is never rewritten, and only an acknowledgment takes one off a department's list.
+  claim every method except [acknowledge] { only_issues(@revisions, old @revisions) }
 
   // Once it's late, nothing but the kitchen's acceptance gives it more to cook. `settle` is a
   // private helper, and the claim covers its callers.
@@ -41,6 +52,12 @@ spec fn only_adds(count: HeadCount, base: HeadCount) -> Bool {
     and every i, choice in count.choices { choice.guests >= base.choices[i].guests }
 }
 
+spec fn only_issues(now: Revisions, before: Revisions) -> Bool {
+  now.issued.size >= before.issued.size
+    and now.issued[..before.issued.size] == before.issued
+    and every name: Text { now.acknowledged_by(name) == before.acknowledged_by(name) }
+}
+
 spec fn asks_no_more(now: Numbers, before: Numbers) -> Bool {
   now.guarantee <= before.guarantee
     and now.prepare <= before.prepare
@@ -50,7 +67,7 @@ spec fn asks_no_more(now: Numbers, before: Numbers) -> Bool {
 
 pub fn Function.new(starts: Moment, take menu: List<Text>, take terms: Terms) -> Function {
   agreed = HeadCount.nobody(menu)
-  Function { starts, menu, terms, agreed, guarantee: Guarantee() }
+  Function { starts, menu, terms, agreed, guarantee: Guarantee(), revisions: Revisions() }
 }
 
 fn Function.period(self, at: Moment) -> Cutoff? { @terms.cutoff_at(@starts - at) }
@@ -128,6 +145,14 @@ pub fn Function.decline(edit self, at: Moment, id: Str) {
   @settle(at, @agreed, wanted_guarantee: @guarantee.guests)
 }
 
+// This may come after the start, and in any order, since it doesn't affect the numbers.
+pub fn Function.acknowledge(edit self, at: Moment, department: Str, revision: Int) {
+  claim if fails { identical(self, old self) }
+  claim identical(self, Function { ..old self, revisions: @revisions })
+
+  @revisions.acknowledge(at, department, revision)
+}
+
 spec fn Function.can_answer(self, at: Moment, id: Str) -> Bool {
   @request is some(request) and request.id == id and (@latest else at) <= at <= @starts
 }
@@ -143,8 +168,12 @@ fn Function.settle(edit self, at: Moment, take count: HeadCount, wanted_guarante
   proved require (@latest else at) <= at
   proved require count.guests <= wanted_guarantee and count.choices.size == @menu.size
 
+  before = @numbers()
   @guarantee.move_toward(wanted_guarantee, @period(at))
   @agreed = count
   @request = none
   @latest = at
+
+  after = Numbers(@agreed, @guarantee.guests, @terms)
+  if after != before { @revisions.issue(at, after) }
 }

@@ -96,3 +96,22 @@ test "no reduction is available after the start" {
   expect dinner.reduction_available(dinner_time) == 100
   expect dinner.reduction_available(dinner_time + 1ms) == 0
 }
+
+test "a revision is issued only when the numbers change" {
+  var dinner = booked_dinner()
+  dinner.acknowledge(dinner_time - 399h, "kitchen", 1)
+  dinner.submit(dinner_time - 30h, "the same", 100, meals(60, 30))
+  dinner.submit(dinner_time - 24h, "more", 110, meals(60, 30))
+  expect dinner.revisions.unacknowledged_by("kitchen").is_empty()
+
+  dinner.accept(dinner_time - 20h, "more")
+  expect dinner.revisions.unacknowledged_by("kitchen") is [revision]
+    and (revision.number, revision.at, revision.numbers.guarantee) == (2, dinner_time - 20h, 110)
+}
+
+test "an acknowledgment that's dated far in the future doesn't block later counts" {
+  var dinner = booked_dinner()
+  dinner.acknowledge(dinner_time + 900_000h, "kitchen", 1)
+  dinner.submit(dinner_time - 300h, "fewer", 95, meals(60, 30))
+  expect dinner.revisions.unacknowledged_by("kitchen").size == 1
+}

@@ -7,3 +7,4 @@ pub type Refusal =
   | not_awaiting(id: Text)
   | out_of_order(latest: Moment)
   | already_started
+  | not_issued(revision: Int)
