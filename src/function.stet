@@ -65,7 +65,8 @@ spec fn asks_no_more(now: Numbers, before: Numbers) -> Bool {
     and every i, choice in now.choices { choice.guests <= before.choices[i].guests }
 }
 
-pub fn Function.new(starts: Moment, take menu: List<Text>, take terms: Terms) -> Function {
+pub fn Function.new(starts: Moment, meals: Set<Text>, take terms: Terms) -> Function {
+  menu = meals.keys()
   agreed = HeadCount.nobody(menu)
   Function { starts, menu, terms, agreed, guarantee: Guarantee(), revisions: Revisions() }
 }

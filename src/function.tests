@@ -2,7 +2,7 @@ import ./samples { diners, dinner_menu, dinner_time, hotel_terms, meals }
 
 // Returns a dinner for 100 guests, of whom 60 chose beef and 30 fish before any cutoff.
 fn booked_dinner() -> Function {
-  var dinner = Function(dinner_time, dinner_menu, hotel_terms)
+  var dinner = Function(dinner_time, Set.of(dinner_menu), hotel_terms)
   dinner.submit(dinner_time - 400h, "first", 100, meals(60, 30))
   dinner
 }
@@ -74,7 +74,7 @@ test "late guests who are already paid for need no consent" {
 
 test "an acceptance in a later period doesn't spend that period's allowance" {
   var dinner =
-    Function(dinner_time, dinner_menu, Terms { ..hotel_terms, consent_hours_before: 336 })
+    Function(dinner_time, Set.of(dinner_menu), Terms { ..hotel_terms, consent_hours_before: 336 })
   dinner.submit(dinner_time - 400h, "first", 100, meals(0, 0))
   dinner.submit(dinner_time - 200h, "fewer, with fish", 50, meals(0, 5))
   dinner.accept(dinner_time - 100h, "fewer, with fish")
@@ -91,7 +91,7 @@ test "a count that's repeated, backdated or after the start is refused" {
 }
 
 test "no reduction is available after the start" {
-  var dinner = Function(dinner_time, [], Terms { ..hotel_terms, cutoffs: [] })
+  var dinner = Function(dinner_time, Set(), Terms { ..hotel_terms, cutoffs: [] })
   dinner.submit(dinner_time - 400h, "first", 100, Map())
   expect dinner.reduction_available(dinner_time) == 100
   expect dinner.reduction_available(dinner_time + 1ms) == 0

@@ -1,6 +1,8 @@
 // Why an entry wasn't recorded.
 
 pub type Refusal =
+  | unknown_function(Text)
+  | unknown_department(Text)
   | unknown_meal(Text)
   | more_choices_than_guests
   | repeated_id(Text)

@@ -1,0 +1,76 @@
+// The library's entry point, which replays the log of an event that has several functions.
+import ./function { Function }
+import ./refusal { Refusal }
+import ./status { Status }
+import ./terms { Guests, Terms }
+
+pub data Plan { terms: Terms, departments: Set<Text>, functions: Map<Text, FunctionPlan> }
+pub data FunctionPlan { starts: Moment, menu: Set<Text> = Set() }
+
+pub data Entry { at: Moment, function: Text, action: Action }
+
+pub type Action =
+  | count(Count)
+  | accept(count_id: Text)
+  | decline(count_id: Text)
+  | acknowledge(Acknowledgment)
+
+// The client's whole count, and not a difference from their last one.
+pub data Count { id: Text, guests: Guests, meals: Map<Text, Guests> = Map() }
+
+pub data Acknowledgment { department: Text, revision: Int }
+
+type Event { departments: Set<Text>, functions: Map<Text, Function> }
+
+// Returns how each function stood at `as_of`, in the plan's order.
+//
+// `on_refusal` is given the index of each entry that can't be recorded, even one that's later than
+// `as_of`. It can fail to stop the replay, or return to carry on without that entry.
+pub fn replay<E>(
+  plan: Plan,
+  log: [Entry],
+  as_of: Moment,
+  on_refusal: fn(Size, Refusal) fails E,
+) -> List<Status> {
+  // The whole log decides what's refused, so that an entry's fate doesn't depend on `as_of`.
+  var whole = Event(plan), so_far = Event(plan)
+  for index, entry in log {
+    whole.record(entry) catch reason {
+      on_refusal(index, reason)
+      continue
+    }
+
+    if entry.at <= as_of {
+      so_far.record(entry) catch _ { panic("a recorded entry never depends on a later-dated one") }
+    }
+  }
+
+  so_far.functions.map((name, each) => Status(name, each, plan.departments.keys(), as_of))
+}
+
+fn Event.new(plan: Plan) -> Event {
+  var functions = Map<Text, Function>()
+  for name, planned in plan.functions {
+    functions[name] = Function(planned.starts, planned.menu, plan.terms)
+  }
+
+  Event { departments: plan.departments, functions }
+}
+
+fn Event.record(edit self, entry: Entry) {
+  claim if fails { identical(self, old self) }
+  claim every other: Text {
+    other == entry.function or identical(@functions.get(other), (old @functions).get(other))
+  }
+
+  edit target = @functions.get(entry.function) else fail Refusal.unknown_function(entry.function)
+  match entry.action {
+    :count(count) => target.submit(entry.at, count.id, count.guests, count.meals)
+    :accept(id) => target.accept(entry.at, id)
+    :decline(id) => target.decline(entry.at, id)
+    :acknowledge(Acknowledgment { department, revision }) => {
+      if not @departments.has(department) { fail Refusal.unknown_department(department) }
+      target.acknowledge(entry.at, department, revision)
+    }
+  }
+}
