@@ -1,0 +1,85 @@
+// Writes statuses as text for people to read.
+import printf { replace_control_chars }
+import time
+import unicode
+import ./function { Request }
+import ./numbers { Numbers }
+import ./status { Backlog, Status }
+
+pub fn render(statuses: [Status], as_of: Moment) -> Text {
+  var output = "As of {format_time(as_of)}\n"
+  for each in statuses {
+    output.add("\n{replace_control_chars(each.name)}, starting {format_time(each.starts)}\n")
+    for line in detail_lines(each) { output.add("  {replace_control_chars(line)}\n") }
+  }
+
+  output
+}
+
+fn detail_lines(current: Status) -> List<Text> {
+  binding = current.numbers
+  meals = binding.choices.map(choice => "{choice.guests} {choice.meal}, ").join("")
+  var lines: List<Text> = [
+    "Guaranteed: {binding.guarantee} ({binding.expected} expected)",
+    "Cook for: {binding.prepare} ({meals}{binding.unassigned} unassigned)",
+    "Reduction available: {current.reduction_available}",
+    match current.consent {
+      :nothing_awaited => "Awaiting consent: nothing"
+      :awaiting(request) => "Awaiting consent: {describe_request(request, binding)}"
+      :lapsed(request) => "Lapsed without consent: {describe_request(request, binding)}"
+    },
+  ]
+
+  behind = current.unacknowledged.filter_map(describe_backlog)
+  lines.push("Unacknowledged: {if behind.is_empty() { "nothing" } else { behind.join(", ") }}")
+  for row in revision_table(current).lines() { lines.push("  {row}") }
+  lines
+}
+
+// Lists just the numbers that accepting the request would raise.
+fn describe_request(request: Request, binding: Numbers) -> Text {
+  var rises = List<Text>()
+  if request.count.guests > binding.guarantee {
+    rises.push("guarantee {binding.guarantee} to {request.count.guests}")
+  }
+
+  for i, asked in request.count.choices {
+    agreed = binding.choices[i].guests
+    if asked.guests > agreed { rises.push("{asked.meal} {agreed} to {asked.guests}") }
+  }
+
+  "{rises.join(", ")} (count {request.id}, sent {format_time(request.at)})"
+}
+
+fn describe_backlog(backlog: Backlog) -> Text? {
+  first = try backlog.revision_numbers.first()
+  last = try backlog.revision_numbers.last()
+  range = if first == last { "revision {first}" } else { "revisions {first} to {last}" }
+  "{backlog.department} ({range})"
+}
+
+fn revision_table(current: Status) -> Text {
+  if current.revisions.is_empty() { return "" }
+
+  var header: List<Text> = ["Revision", "Issued", "Expected", "Guaranteed", "Cook for"]
+  header += current.numbers.choices.map(choice => choice.meal)
+
+  var rows: List<List<Text>> = [header]
+  for revision in current.revisions {
+    then = revision.numbers
+    row: List<Text> = [
+      "{revision.number}",
+      format_time(revision.at),
+      "{then.expected}",
+      "{then.guarantee}",
+      "{then.prepare}",
+    ]
+
+    rows.push(row + then.choices.map(choice => "{choice.guests}"))
+  }
+
+  unicode.format_table(rows, List.filled(header.size, unicode.Align.right))
+}
+
+// Unlike a Moment, a Timestamp prints no fraction for a whole second.
+fn format_time(at: Moment) -> Text { "{time.Timestamp.of(at)}" }
