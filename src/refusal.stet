@@ -10,3 +10,19 @@ pub type Refusal =
   | out_of_order(latest: Moment)
   | already_started
   | not_issued(revision: Int)
+
+pub Refusal is Shown {
+  fn text(self) -> LogLine {
+    match self {
+      :unknown_function(name) => "the plan has no function named {name}"
+      :unknown_department(name) => "the plan has no department named {name}"
+      :unknown_meal(name) => "the menu has no meal named {name}"
+      :more_choices_than_guests => "there are more meal choices than guests"
+      :repeated_id(id) => "the function already has a count with the id {id}"
+      :not_awaiting(id) => "count {id} isn't awaiting consent"
+      :out_of_order(latest) => "the function already has a later count or answer, at {latest}"
+      :already_started => "the function had already started"
+      :not_issued(revision) => "revision {revision} hadn't been issued"
+    }
+  }
+}
