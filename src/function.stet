@@ -1,6 +1,6 @@
 // One function of an event, such as a lunch or a reception, as its counts and answers arrive.
 import ./guarantee { Guarantee }
-import ./head_count { HeadCount }
+import ./head_count { HeadCount, is_valid_count }
 import ./numbers { Numbers }
 import ./refusal { Refusal }
 import ./revisions { Revisions }
@@ -25,8 +25,17 @@ pub type Function {
   // A request's reductions have been applied already, so only increases wait.
   claim if @request is some(request) { only_adds(request.count, @agreed) }
 
-  claim if @guarantee.period is some(cutoff) {
-    @latest is some(latest) and @terms.cutoff_at(@starts - latest) == cutoff
+  claim match @latest {
+    some(latest) => @guarantee.period == @terms.cutoff_at(@starts - latest)
+    none => @guarantee.period is none and @guarantee.guests == 0
+  }
+
+  // After a cutoff, each fall uses up as much of the allowance, and nothing else changes it.
+  claim every method {
+    if @guarantee.period is some(cutoff) {
+      @guarantee.reduction_available(cutoff) + max(old @guarantee.guests - @guarantee.guests, 0)
+        == (old @guarantee).reduction_available(cutoff)
+    }
   }
 
   // The numbers never change without a revision that tells the departments.
@@ -83,8 +92,10 @@ pub fn Function.reduction_available(self, at: Moment) -> Guests {
   if @has_started(at) { 0 } else { @guarantee.reduction_available(@period(at)) }
 }
 
+spec fn Function.is_in_time(self, at: Moment) -> Bool { (@latest else at) <= at <= @starts }
+
 fn Function.check_time(self, at: Moment) {
-  claim succeeds == ((@latest else at) <= at <= @starts)
+  claim succeeds == @is_in_time(at)
 
   if @has_started(at) { fail Refusal.already_started }
   if @latest is some(latest) and at < latest { fail Refusal.out_of_order(latest) }
@@ -94,6 +105,10 @@ fn Function.check_time(self, at: Moment) {
 pub fn Function.submit(edit self, at: Moment, id: Str, guests: Guests, meals: Map<Text, Guests>) {
   claim if fails { identical(self, old self) }
   claim if succeeds { @latest == at }
+  claim succeeds
+    == ((old self).is_in_time(at)
+      and not (old @count_ids).has(id)
+      and is_valid_count(@menu, guests, meals))
 
   // The client gets all of the reduction that was shown as available, and no more.
   claim if succeeds and guests <= old @guarantee.guests {
@@ -155,7 +170,7 @@ pub fn Function.acknowledge(edit self, at: Moment, department: Str, revision: In
 }
 
 spec fn Function.can_answer(self, at: Moment, id: Str) -> Bool {
-  @request is some(request) and request.id == id and (@latest else at) <= at <= @starts
+  @request is some(request) and request.id == id and @is_in_time(at)
 }
 
 fn Function.requested_count(self, at: Moment, id: Str) -> HeadCount {

@@ -16,8 +16,13 @@ pub fn HeadCount.nobody(menu: [Text]) -> HeadCount {
   HeadCount { guests: 0, choices: menu.map(meal => Choice { meal, guests: 0 }) }
 }
 
+pub spec fn is_valid_count(menu: [Text], guests: Guests, chosen: Map<Text, Guests>) -> Bool {
+  menu.sum(meal => chosen.get(meal) else 0) <= guests and every meal, _ in chosen { menu.has(meal) }
+}
+
 // Nobody has chosen a meal that `chosen` leaves out.
 pub fn HeadCount.new(menu: [Text], guests: Guests, chosen: Map<Text, Guests>) -> HeadCount {
+  claim succeeds == is_valid_count(menu, guests, chosen)
   claim if succeeds { result.guests == guests and result.choices.size == menu.size }
   claim if succeeds {
     every i, meal in menu {

@@ -63,5 +63,8 @@ pub fn Cutoff.allowance(self, opening: Guests) -> Guests {
 pub fn Terms.meals_to_prepare(self, guarantee: Guests) -> Int {
   claim result >= guarantee
 
+  // It's the fewest whole meals that cover the guarantee and its overset.
+  claim (result - 1) * 10_000 < guarantee * (10_000 + @overset_percent.units) <= result * 10_000
+
   guarantee + (guarantee.mul_div(@overset_percent.units, 10_000, :ceiling) else never)
 }
