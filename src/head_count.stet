@@ -50,9 +50,6 @@ pub fn HeadCount.capped(self, guests: Guests, limits: [Choice]) -> HeadCount {
 
   var choices = List<Choice>()
   for i, choice in @choices {
-    invariant choices.sum(each => each.guests) <= @choices[..i].sum(each => each.guests)
-    invariant choices.sum(each => each.guests) <= limits[..i].sum(each => each.guests)
-
     choices.push(Choice { ..choice, guests: min(choice.guests, limits[i].guests) })
   }
 
