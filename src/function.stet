@@ -4,6 +4,7 @@ import ./head_count { HeadCount, is_valid_count }
 import ./numbers { Numbers }
 import ./refusal { Refusal }
 import ./revisions { Revisions }
+import ./rules
 import ./terms { Cutoff, Guests, Terms }
 
 // A late count whose increases wait for the kitchen's answer.
@@ -18,12 +19,13 @@ pub type Function {
   pub readonly revisions: Revisions,
   pub readonly request: Request? = none,
   pub readonly latest: Moment? = none,  // The time of the latest count or answer.
-  count_ids: Set<Text> = Set(),
+  pub readonly count_ids: Set<Text> = Set(),
 }
-  claim @agreed.guests <= @guarantee.guests and @agreed.choices.size == @menu.size
+  claim @agreed.guests <= @guarantee.guests and @agreed.follows(@menu)
 
   // A request's reductions have been applied already, so only increases wait.
   claim if @request is some(request) { only_adds(request.count, @agreed) }
+  claim if @request is some(request) { request.count.follows(@menu) }
 
   claim match @latest {
     some(latest) => @guarantee.period == @terms.cutoff_at(@starts - latest)
@@ -110,6 +112,15 @@ pub fn Function.submit(edit self, at: Moment, id: Str, guests: Guests, meals: Ma
       and not (old @count_ids).has(id)
       and is_valid_count(@menu, guests, meals))
 
+  claim if succeeds {
+    rules.took_count(old self, self, at, id, HeadCount(@menu, guests, meals))
+  }
+
+  // Whatever else a count asks for, it never costs the client an agreed meal that they still want.
+  claim every i, choice in @agreed.choices {
+    choice.guests >= min(meals.get(choice.meal) else 0, (old @agreed).choices[i].guests)
+  }
+
   // The client gets all of the reduction that was shown as available, and no more.
   claim if succeeds and guests <= old @guarantee.guests {
     @guarantee.guests == max(guests, old @guarantee.guests - (old self).reduction_available(at))
@@ -182,7 +193,7 @@ fn Function.requested_count(self, at: Moment, id: Str) -> HeadCount {
 // Every count and answer takes effect through here.
 fn Function.settle(edit self, at: Moment, take count: HeadCount, wanted_guarantee: Guests) {
   proved require (@latest else at) <= at
-  proved require count.guests <= wanted_guarantee and count.choices.size == @menu.size
+  proved require count.guests <= wanted_guarantee and count.follows(@menu)
 
   before = @numbers()
   @guarantee.move_toward(wanted_guarantee, @period(at))

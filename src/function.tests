@@ -65,6 +65,14 @@ test "a late count's reductions apply while its increases wait" {
   expect dinner.agreed == diners(97, beef: 50, fish: 37) and dinner.numbers().guarantee == 97
 }
 
+test "a late increase of any size leaves the agreed meals alone" {
+  guests = each(101, 201, 10_000, 1 << 56)
+  var dinner = booked_dinner()
+  dinner.submit(dinner_time - 24h, "more", guests, meals(guests - 30, 30))
+  expect dinner.agreed == diners(100, beef: 60, fish: 30)
+  expect dinner.request?.count == diners(guests, beef: guests - 30, fish: 30)
+}
+
 test "late guests who are already paid for need no consent" {
   var dinner = booked_dinner()
   dinner.submit(dinner_time - 24h, "fewer", 90, meals(60, 30))

@@ -10,8 +10,12 @@ pub type HeadCount {
 }
   claim @choices.sum(choice => choice.guests) <= @guests
 
+pub spec fn HeadCount.follows(self, menu: [Text]) -> Bool {
+  @choices.size == menu.size and every i, choice in @choices { choice.meal == menu[i] }
+}
+
 pub fn HeadCount.nobody(menu: [Text]) -> HeadCount {
-  claim result.guests == 0 and result.choices.size == menu.size
+  claim result.guests == 0 and result.follows(menu)
 
   HeadCount { guests: 0, choices: menu.map(meal => Choice { meal, guests: 0 }) }
 }
