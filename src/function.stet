@@ -46,6 +46,12 @@ pub type Function {
     none => @guarantee.guests == 0
   }
 
+  // Revisions are in order of time, and none is later than the latest count or answer.
+  claim every revision in @revisions.issued { @latest is some(latest) and revision.at <= latest }
+  claim every i in 1..@revisions.issued.size {
+    @revisions.issued[i - 1].at <= @revisions.issued[i].at
+  }
+
   // A revision is never rewritten, and only an acknowledgment takes one off a department's list.
   claim every method except [acknowledge] { only_issues(@revisions, old @revisions) }
 
@@ -106,7 +112,7 @@ fn Function.check_time(self, at: Moment) {
 // Records the client's whole count, which replaces their last one and any request that's waiting.
 pub fn Function.submit(edit self, at: Moment, id: Str, guests: Guests, meals: Map<Text, Guests>) {
   claim if fails { identical(self, old self) }
-  claim if succeeds { @latest == at }
+  claim if succeeds { rules.is_dated(old self, self, at) }
   claim succeeds
     == ((old self).is_in_time(at)
       and not (old @count_ids).has(id)
@@ -152,6 +158,7 @@ pub fn Function.submit(edit self, at: Moment, id: Str, guests: Guests, meals: Ma
 pub fn Function.accept(edit self, at: Moment, id: Str) {
   claim if fails { identical(self, old self) }
   claim succeeds == (old self).can_answer(at, id)
+  claim if succeeds { rules.is_dated(old self, self, at) }
   claim if succeeds { old @request is some(request) and @agreed == request.count }
   claim if succeeds { @request is none }
   claim @guarantee.guests == max(old @guarantee.guests, @agreed.guests)
@@ -165,6 +172,7 @@ pub fn Function.accept(edit self, at: Moment, id: Str) {
 pub fn Function.decline(edit self, at: Moment, id: Str) {
   claim if fails { identical(self, old self) }
   claim succeeds == (old self).can_answer(at, id)
+  claim if succeeds { rules.is_dated(old self, self, at) }
   claim if succeeds { @request is none }
   claim @numbers() == (old self).numbers()
 
@@ -176,6 +184,10 @@ pub fn Function.decline(edit self, at: Moment, id: Str) {
 pub fn Function.acknowledge(edit self, at: Moment, department: Str, revision: Int) {
   claim if fails { identical(self, old self) }
   claim identical(self, Function { ..old self, revisions: @revisions })
+  claim succeeds == rules.can_acknowledge(old self, at, revision)
+  claim if succeeds {
+    rules.took_acknowledgment(old self, self, department, revision)
+  }
 
   @revisions.acknowledge(at, department, revision)
 }

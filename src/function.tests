@@ -117,6 +117,14 @@ test "a revision is issued only when the numbers change" {
     and (revision.number, revision.at, revision.numbers.guarantee) == (2, dinner_time - 20h, 110)
 }
 
+test "an accepted request's revision can't be acknowledged before the acceptance" {
+  var dinner = booked_dinner()
+  dinner.submit(dinner_time - 24h, "more", 110, meals(60, 30))
+  dinner.accept(dinner_time - 20h, "more")
+  expect dinner.acknowledge(dinner_time - 20h - 1us, "kitchen", 2) fails :not_issued(2)
+  expect dinner.acknowledge(dinner_time - 20h, "kitchen", 2) succeeds
+}
+
 test "an acknowledgment that's dated far in the future doesn't block later counts" {
   var dinner = booked_dinner()
   dinner.acknowledge(dinner_time + 900_000h, "kitchen", 1)

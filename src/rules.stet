@@ -42,3 +42,33 @@ spec fn is_held_back(agreed: HeadCount, asked: HeadCount, before: Function) -> B
       choice.guests == min(chosen(asked, i), chosen(before.agreed, i))
     }
 }
+
+// A count or an answer issues one revision if it changes the numbers, and otherwise none. That
+// revision bears the entry's own time, and not, say, that of the request which it accepts.
+pub spec fn is_dated(before: Function, after: Function, at: Moment) -> Bool {
+  earlier = before.revisions.issued
+  issued = after.revisions.issued
+  after.latest == at
+    and if after.numbers() == before.numbers() {
+      issued == earlier
+    } else {
+      issued.size == earlier.size + 1 and earlier.is_prefix_of(issued) and issued.last()?.at == at
+    }
+}
+
+pub spec fn can_acknowledge(state: Function, at: Moment, number: Int) -> Bool {
+  state.revisions.issued.get(number - 1) is some(revision) and revision.at <= at
+}
+
+pub spec fn took_acknowledgment(
+  before: Function,
+  after: Function,
+  department: Str,
+  number: Int,
+) -> Bool {
+  after.revisions.issued == before.revisions.issued and every name: Text {
+    seen = before.revisions.acknowledged_by(name)
+    after.revisions.acknowledged_by(name)
+      == if name == department { max(seen, number) } else { seen }
+  }
+}
