@@ -25,7 +25,9 @@ pub type Function {
 
   // A request's reductions have been applied already, so only increases wait.
   claim if @request is some(request) { only_adds(request.count, @agreed) }
-  claim if @request is some(request) { request.count.follows(@menu) }
+  claim if @request is some(request) {
+    request.count.follows(@menu) and rules.is_increase(request.count, @guarantee.guests, @agreed)
+  }
 
   claim match @latest {
     some(latest) => @guarantee.period == @terms.cutoff_at(@starts - latest)
@@ -91,7 +93,15 @@ pub fn Function.new(starts: Moment, meals: Set<Text>, take terms: Terms) -> Func
 fn Function.period(self, at: Moment) -> Cutoff? { @terms.cutoff_at(@starts - at) }
 fn Function.is_late(self, at: Moment) -> Bool { @terms.needs_consent(@starts - at) }
 pub fn Function.has_started(self, at: Moment) -> Bool { at > @starts }
-pub fn Function.numbers(self) -> Numbers { Numbers(@agreed, @guarantee.guests, @terms) }
+
+pub fn Function.numbers(self) -> Numbers {
+  claim never panics
+  claim result.expected == @agreed.guests and result.choices == @agreed.choices
+  claim result.guarantee == @guarantee.guests
+  claim result.prepare == @terms.meals_to_prepare(@guarantee.guests)
+
+  Numbers(@agreed, @guarantee.guests, @terms)
+}
 
 // Returns how far a count that's sent at this time could lower the guarantee.
 pub fn Function.reduction_available(self, at: Moment) -> Guests {

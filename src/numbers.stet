@@ -17,6 +17,7 @@ pub type Numbers {
 
 pub fn Numbers.new(count: HeadCount, guarantee: Guests, terms: Terms) -> Numbers {
   proved require count.guests <= guarantee
+  claim never panics
   claim result.expected == count.guests and result.choices == count.choices
   claim result.guarantee == guarantee and result.prepare == terms.meals_to_prepare(guarantee)
 

@@ -4,9 +4,8 @@ import ./function { Function, Request }
 import ./head_count { HeadCount }
 
 // Whether the count would raise the guarantee, or ask for more of some meal.
-pub spec fn is_increase(count: HeadCount, state: Function) -> Bool {
-  count.guests > state.guarantee.guests
-    or any i, choice in count.choices { choice.guests > chosen(state.agreed, i) }
+pub spec fn is_increase(count: HeadCount, guarantee: Int, agreed: HeadCount) -> Bool {
+  count.guests > guarantee or any i, choice in count.choices { choice.guests > chosen(agreed, i) }
 }
 
 spec fn chosen(count: HeadCount, meal_index: Int) -> Int {
@@ -22,7 +21,8 @@ pub spec fn took_count(
 ) -> Bool {
   time_left = before.starts - at
   available = before.guarantee.reduction_available(before.terms.cutoff_at(time_left))
-  has_to_wait = before.terms.needs_consent(time_left) and is_increase(asked, before)
+  has_to_wait = before.terms.needs_consent(time_left)
+    and is_increase(asked, before.guarantee.guests, before.agreed)
 
   (if has_to_wait {
     after.request == Request { id, at, count: asked } and is_held_back(after.agreed, asked, before)

@@ -19,8 +19,37 @@ pub type Consent = nothing_awaited | awaiting(Request) | lapsed(Request)
 
 pub data Backlog { department: Text, revision_numbers: List<Int> }
 
+pub spec fn Status.describes(self, state: Function, departments: [Text], at: Moment) -> Bool {
+  available = state.guarantee.reduction_available(state.terms.cutoff_at(state.starts - at))
+  @starts == state.starts
+    and @numbers == state.numbers()
+    and @reduction_available == (if at <= state.starts { available } else { 0 })
+    and @consent.describes(state, at)
+    and @revisions == state.revisions.issued
+    and @unacknowledged.size == departments.size
+    and every i, owed in @unacknowledged {
+      owed.department == departments[i] and owed.describes(state)
+    }
+}
+
+spec fn Consent.describes(self, state: Function, at: Moment) -> Bool {
+  match self {
+    :nothing_awaited => state.request is none
+    :awaiting(request) => state.request == request and at <= state.starts
+    :lapsed(request) => state.request == request and at > state.starts
+  }
+}
+
+// It lists every revision after the highest that the department has acknowledged, in order.
+spec fn Backlog.describes(self, state: Function) -> Bool {
+  seen = state.revisions.acknowledged_by(@department)
+  @revision_numbers.size == state.revisions.issued.size - seen
+    and every i, number in @revision_numbers { number == seen + i + 1 }
+}
+
 pub fn Status.new(name: Str, state: Function, departments: [Text], at: Moment) -> Status {
   require at >= (state.latest else at)
+  claim result.name == name and result.describes(state, departments, at)
   claim result.numbers == state.numbers()
   claim result.reduction_available == state.reduction_available(at)
 
