@@ -1,6 +1,8 @@
 // The library's entry point, which replays the log of an event that has several functions.
 import ./function { Function }
+import ./head_count { HeadCount }
 import ./refusal { Refusal }
+import ./rules
 import ./status { Status }
 import ./terms { Guests, Terms }
 
@@ -48,7 +50,21 @@ pub fn replay<E>(
   so_far.functions.map((name, each) => Status(name, each, plan.departments.keys(), as_of))
 }
 
+spec fn Event.follows(self, plan: Plan) -> Bool {
+  @departments == plan.departments
+    and @functions.keys() == plan.functions.keys()
+    and every name, state in @functions {
+      plan.functions.get(name) is some(planned)
+        and state.starts == planned.starts
+        and state.menu == planned.menu.keys()
+        and state.terms == plan.terms
+    }
+}
+
 fn Event.new(plan: Plan) -> Event {
+  claim result.follows(plan)
+  claim every _, state in result.functions { rules.is_blank(state) }
+
   var functions = Map<Text, Function>()
   for name, planned in plan.functions {
     functions[name] = Function(planned.starts, planned.menu, plan.terms)
@@ -59,6 +75,12 @@ fn Event.new(plan: Plan) -> Event {
 
 fn Event.record(edit self, entry: Entry) {
   claim if fails { identical(self, old self) }
+  claim succeeds == (old self).can_take(entry)
+  claim if succeeds {
+    took(entry, (old @functions)[entry.function], @functions[entry.function])
+  }
+
+  claim identical(@departments, old @departments) and @functions.keys() == (old @functions).keys()
   claim every other: Text {
     other == entry.function or identical(@functions.get(other), (old @functions).get(other))
   }
@@ -73,4 +95,26 @@ fn Event.record(edit self, entry: Entry) {
       target.acknowledge(entry.at, department, revision)
     }
   }
+}
+
+spec fn Event.can_take(self, entry: Entry) -> Bool {
+  state = @functions.get(entry.function) else return false
+  match entry.action {
+    :count(count) => rules.can_count(state, entry.at, count.id, count.guests, count.meals)
+    :accept(id) | :decline(id) => rules.can_answer(state, entry.at, id)
+    :acknowledge(seen) =>
+      @departments.has(seen.department) and rules.can_acknowledge(state, entry.at, seen.revision)
+  }
+}
+
+// The entry reached its function as the action that it is, with its own time and details.
+spec fn took(entry: Entry, before: Function, after: Function) -> Bool {
+  (entry.action is :acknowledge(_) or rules.is_dated(before, after, entry.at))
+    and match entry.action {
+      :count(count) => HeadCount(before.menu, count.guests, count.meals) returns asked
+        and rules.took_count(before, after, entry.at, count.id, asked)
+      :accept(_) => rules.took_acceptance(before, after)
+      :decline(_) => rules.took_decline(before, after)
+      :acknowledge(seen) => rules.took_acknowledgment(before, after, seen.department, seen.revision)
+    }
 }

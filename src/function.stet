@@ -1,6 +1,6 @@
 // One function of an event, such as a lunch or a reception, as its counts and answers arrive.
 import ./guarantee { Guarantee }
-import ./head_count { HeadCount, is_valid_count }
+import ./head_count { HeadCount }
 import ./numbers { Numbers }
 import ./refusal { Refusal }
 import ./revisions { Revisions }
@@ -32,6 +32,10 @@ pub type Function {
   claim match @latest {
     some(latest) => @guarantee.period == @terms.cutoff_at(@starts - latest)
     none => @guarantee.period is none and @guarantee.guests == 0
+  }
+
+  claim every method {
+    @starts == old @starts and @menu == old @menu and @terms == old @terms
   }
 
   // After a cutoff, each fall uses up as much of the allowance, and nothing else changes it.
@@ -85,6 +89,9 @@ spec fn asks_no_more(now: Numbers, before: Numbers) -> Bool {
 }
 
 pub fn Function.new(starts: Moment, meals: Set<Text>, take terms: Terms) -> Function {
+  claim result.starts == starts and result.menu == meals.keys() and result.terms == terms
+  claim rules.is_blank(result)
+
   menu = meals.keys()
   agreed = HeadCount.nobody(menu)
   Function { starts, menu, terms, agreed, guarantee: Guarantee(), revisions: Revisions() }
@@ -110,10 +117,8 @@ pub fn Function.reduction_available(self, at: Moment) -> Guests {
   if @has_started(at) { 0 } else { @guarantee.reduction_available(@period(at)) }
 }
 
-spec fn Function.is_in_time(self, at: Moment) -> Bool { (@latest else at) <= at <= @starts }
-
 fn Function.check_time(self, at: Moment) {
-  claim succeeds == @is_in_time(at)
+  claim succeeds == rules.is_in_time(self, at)
 
   if @has_started(at) { fail Refusal.already_started }
   if @latest is some(latest) and at < latest { fail Refusal.out_of_order(latest) }
@@ -123,10 +128,7 @@ fn Function.check_time(self, at: Moment) {
 pub fn Function.submit(edit self, at: Moment, id: Str, guests: Guests, meals: Map<Text, Guests>) {
   claim if fails { identical(self, old self) }
   claim if succeeds { rules.is_dated(old self, self, at) }
-  claim succeeds
-    == ((old self).is_in_time(at)
-      and not (old @count_ids).has(id)
-      and is_valid_count(@menu, guests, meals))
+  claim succeeds == rules.can_count(old self, at, id, guests, meals)
 
   claim if succeeds {
     rules.took_count(old self, self, at, id, HeadCount(@menu, guests, meals))
@@ -167,11 +169,9 @@ pub fn Function.submit(edit self, at: Moment, id: Str, guests: Guests, meals: Ma
 // The kitchen names the request, so that an answer to an old one can't commit it to a newer one.
 pub fn Function.accept(edit self, at: Moment, id: Str) {
   claim if fails { identical(self, old self) }
-  claim succeeds == (old self).can_answer(at, id)
+  claim succeeds == rules.can_answer(old self, at, id)
   claim if succeeds { rules.is_dated(old self, self, at) }
-  claim if succeeds { old @request is some(request) and @agreed == request.count }
-  claim if succeeds { @request is none }
-  claim @guarantee.guests == max(old @guarantee.guests, @agreed.guests)
+  claim if succeeds { rules.took_acceptance(old self, self) }
 
   count = @requested_count(at, id)
 
@@ -181,9 +181,9 @@ pub fn Function.accept(edit self, at: Moment, id: Str) {
 
 pub fn Function.decline(edit self, at: Moment, id: Str) {
   claim if fails { identical(self, old self) }
-  claim succeeds == (old self).can_answer(at, id)
+  claim succeeds == rules.can_answer(old self, at, id)
   claim if succeeds { rules.is_dated(old self, self, at) }
-  claim if succeeds { @request is none }
+  claim if succeeds { rules.took_decline(old self, self) }
   claim @numbers() == (old self).numbers()
 
   _ = @requested_count(at, id)
@@ -200,10 +200,6 @@ pub fn Function.acknowledge(edit self, at: Moment, department: Str, revision: In
   }
 
   @revisions.acknowledge(at, department, revision)
-}
-
-spec fn Function.can_answer(self, at: Moment, id: Str) -> Bool {
-  @request is some(request) and request.id == id and @is_in_time(at)
 }
 
 fn Function.requested_count(self, at: Moment, id: Str) -> HeadCount {

@@ -1,7 +1,33 @@
 // Exactly what each kind of entry does to a function. Only claims use this module, and it doesn't
 // call the methods that it describes, so that one slip can't change both.
 import ./function { Function, Request }
-import ./head_count { HeadCount }
+import ./head_count { HeadCount, is_valid_count }
+import ./terms { Guests }
+
+// How a function stands before its first entry.
+pub spec fn is_blank(state: Function) -> Bool {
+  state.guarantee.guests == 0
+    and state.request is none
+    and state.latest is none
+    and state.count_ids.is_empty()
+    and state.revisions.issued.is_empty()
+}
+
+pub spec fn is_in_time(state: Function, at: Moment) -> Bool {
+  (state.latest else at) <= at <= state.starts
+}
+
+pub spec fn can_count(
+  state: Function,
+  at: Moment,
+  id: Str,
+  guests: Guests,
+  meals: Map<Text, Guests>,
+) -> Bool {
+  is_in_time(state, at)
+    and not state.count_ids.has(id)
+    and is_valid_count(state.menu, guests, meals)
+}
 
 // Whether the count would raise the guarantee, or ask for more of some meal.
 pub spec fn is_increase(count: HeadCount, guarantee: Int, agreed: HeadCount) -> Bool {
@@ -43,6 +69,24 @@ spec fn is_held_back(agreed: HeadCount, asked: HeadCount, before: Function) -> B
     }
 }
 
+pub spec fn can_answer(state: Function, at: Moment, id: Str) -> Bool {
+  state.request is some(request) and request.id == id and is_in_time(state, at)
+}
+
+pub spec fn took_acceptance(before: Function, after: Function) -> Bool {
+  before.request?.count == after.agreed
+    and after.guarantee.guests == max(before.guarantee.guests, after.agreed.guests)
+    and after.request is none
+    and after.count_ids == before.count_ids
+}
+
+pub spec fn took_decline(before: Function, after: Function) -> Bool {
+  after.agreed == before.agreed
+    and after.guarantee.guests == before.guarantee.guests
+    and after.request is none
+    and after.count_ids == before.count_ids
+}
+
 // A count or an answer issues one revision if it changes the numbers, and otherwise none. That
 // revision bears the entry's own time, and not, say, that of the request which it accepts.
 pub spec fn is_dated(before: Function, after: Function, at: Moment) -> Bool {
@@ -66,9 +110,18 @@ pub spec fn took_acknowledgment(
   department: Str,
   number: Int,
 ) -> Bool {
-  after.revisions.issued == before.revisions.issued and every name: Text {
+  is_same_but_for_acknowledgments(before, after) and every name: Text {
     seen = before.revisions.acknowledged_by(name)
     after.revisions.acknowledged_by(name)
       == if name == department { max(seen, number) } else { seen }
   }
+}
+
+pub spec fn is_same_but_for_acknowledgments(a: Function, b: Function) -> Bool {
+  a.agreed == b.agreed
+    and identical(a.guarantee, b.guarantee)
+    and a.request == b.request
+    and a.latest == b.latest
+    and a.count_ids == b.count_ids
+    and a.revisions.issued == b.revisions.issued
 }
