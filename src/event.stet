@@ -1,10 +1,11 @@
 // The library's entry point, which replays the log of an event that has several functions.
 import ./function { Function }
-import ./head_count { HeadCount }
 import ./refusal { Refusal }
 import ./rules
 import ./status { Status }
 import ./terms { Guests, Terms }
+
+part proofs/event
 
 pub data Plan { terms: Terms, departments: Set<Text>, functions: Map<Text, FunctionPlan> }
 pub data FunctionPlan { starts: Moment, menu: Set<Text> = Set() }
@@ -34,17 +35,39 @@ pub fn replay<E>(
   as_of: Moment,
   on_refusal: fn(Size, Refusal) fails E,
 ) -> List<Status> {
+  claim never panics
+
   // The whole log decides what's refused, so that an entry's fate doesn't depend on `as_of`.
   var whole = Event(plan), so_far = Event(plan)
   for index, entry in log {
+    invariant whole.follows(plan), so_far.follows(plan)
+    invariant so_far.is_view_of(whole, as_of)
+
+    spec whole_before = whole
+    spec so_far_before = so_far
     whole.record(entry) catch reason {
       on_refusal(index, reason)
       continue
     }
 
     if entry.at <= as_of {
+      proof view_can_take(
+        so_far.functions[entry.function],
+        whole_before.functions[entry.function],
+        as_of,
+        entry,
+      )
       so_far.record(entry) catch _ { panic("a recorded entry never depends on a later-dated one") }
     }
+
+    proof view_is_kept(
+      so_far_before.functions[entry.function],
+      whole_before.functions[entry.function],
+      so_far.functions[entry.function],
+      whole.functions[entry.function],
+      as_of,
+      entry,
+    )
   }
 
   so_far.functions.map((name, each) => Status(name, each, plan.departments.keys(), as_of))
@@ -77,7 +100,7 @@ fn Event.record(edit self, entry: Entry) {
   claim if fails { identical(self, old self) }
   claim succeeds == (old self).can_take(entry)
   claim if succeeds {
-    took(entry, (old @functions)[entry.function], @functions[entry.function])
+    rules.took((old @functions)[entry.function], @functions[entry.function], entry)
   }
 
   claim identical(@departments, old @departments) and @functions.keys() == (old @functions).keys()
@@ -98,23 +121,6 @@ fn Event.record(edit self, entry: Entry) {
 }
 
 spec fn Event.can_take(self, entry: Entry) -> Bool {
-  state = @functions.get(entry.function) else return false
-  match entry.action {
-    :count(count) => rules.can_count(state, entry.at, count.id, count.guests, count.meals)
-    :accept(id) | :decline(id) => rules.can_answer(state, entry.at, id)
-    :acknowledge(seen) =>
-      @departments.has(seen.department) and rules.can_acknowledge(state, entry.at, seen.revision)
-  }
-}
-
-// The entry reached its function as the action that it is, with its own time and details.
-spec fn took(entry: Entry, before: Function, after: Function) -> Bool {
-  (entry.action is :acknowledge(_) or rules.is_dated(before, after, entry.at))
-    and match entry.action {
-      :count(count) => HeadCount(before.menu, count.guests, count.meals) returns asked
-        and rules.took_count(before, after, entry.at, count.id, asked)
-      :accept(_) => rules.took_acceptance(before, after)
-      :decline(_) => rules.took_decline(before, after)
-      :acknowledge(seen) => rules.took_acknowledgment(before, after, seen.department, seen.revision)
-    }
+  if entry.action is :acknowledge(seen) and not @departments.has(seen.department) { return false }
+  @functions.get(entry.function) is some(state) and rules.can_take(state, entry)
 }

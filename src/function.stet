@@ -34,17 +34,8 @@ pub type Function {
     none => @guarantee.period is none and @guarantee.guests == 0
   }
 
-  claim every method {
-    @starts == old @starts and @menu == old @menu and @terms == old @terms
-  }
-
-  // After a cutoff, each fall uses up as much of the allowance, and nothing else changes it.
-  claim every method {
-    if @guarantee.period is some(cutoff) {
-      @guarantee.reduction_available(cutoff) + max(old @guarantee.guests - @guarantee.guests, 0)
-        == (old @guarantee).reduction_available(cutoff)
-    }
-  }
+  claim every method { rules.has_same_plan(old self, self) }
+  claim every method { rules.spent_allowance(old self, self) }
 
   // The numbers never change without a revision that tells the departments.
   claim match @revisions.issued.last() {
@@ -59,7 +50,7 @@ pub type Function {
   }
 
   // A revision is never rewritten, and only an acknowledgment takes one off a department's list.
-  claim every method except [acknowledge] { only_issues(@revisions, old @revisions) }
+  claim every method except [acknowledge] { rules.only_issued(old self, self) }
 
   // Once it's late, nothing but the kitchen's acceptance gives it more to cook. `settle` is a
   // private helper, and the claim covers its callers.
@@ -73,12 +64,6 @@ spec fn only_adds(count: HeadCount, base: HeadCount) -> Bool {
   count.guests >= base.guests
     and count.choices.size == base.choices.size
     and every i, choice in count.choices { choice.guests >= base.choices[i].guests }
-}
-
-spec fn only_issues(now: Revisions, before: Revisions) -> Bool {
-  now.issued.size >= before.issued.size
-    and now.issued[..before.issued.size] == before.issued
-    and every name: Text { now.acknowledged_by(name) == before.acknowledged_by(name) }
 }
 
 spec fn asks_no_more(now: Numbers, before: Numbers) -> Bool {

@@ -1,8 +1,30 @@
 // Exactly what each kind of entry does to a function. Only claims use this module, and it doesn't
 // call the methods that it describes, so that one slip can't change both.
+import ./event { Entry }
 import ./function { Function, Request }
 import ./head_count { HeadCount, is_valid_count }
 import ./terms { Guests }
+
+pub spec fn can_take(state: Function, entry: Entry) -> Bool {
+  match entry.action {
+    :count(count) => can_count(state, entry.at, count.id, count.guests, count.meals)
+    :accept(id) | :decline(id) => can_answer(state, entry.at, id)
+    :acknowledge(seen) => can_acknowledge(state, entry.at, seen.revision)
+  }
+}
+
+// The function took the entry as the action that it is, with the entry's own time and details.
+pub spec fn took(before: Function, after: Function, entry: Entry) -> Bool {
+  is_revised = is_dated(before, after, entry.at) and only_issued(before, after)
+  has_same_plan(before, after) and spent_allowance(before, after) and match entry.action {
+    :count(count) => is_revised
+      and HeadCount(before.menu, count.guests, count.meals) returns asked
+      and took_count(before, after, entry.at, count.id, asked)
+    :accept(_) => is_revised and took_acceptance(before, after)
+    :decline(_) => is_revised and took_decline(before, after)
+    :acknowledge(seen) => took_acknowledgment(before, after, seen.department, seen.revision)
+  }
+}
 
 // How a function stands before its first entry.
 pub spec fn is_blank(state: Function) -> Bool {
@@ -100,6 +122,23 @@ pub spec fn is_dated(before: Function, after: Function, at: Moment) -> Bool {
     }
 }
 
+// After a cutoff, each fall uses up as much of the allowance, and nothing else changes it.
+pub spec fn spent_allowance(before: Function, after: Function) -> Bool {
+  cutoff = after.guarantee.period else return true
+  fall = max(before.guarantee.guests - after.guarantee.guests, 0)
+  after.guarantee.reduction_available(cutoff) + fall == before.guarantee.reduction_available(cutoff)
+}
+
+pub spec fn has_same_plan(a: Function, b: Function) -> Bool {
+  a.starts == b.starts and a.menu == b.menu and a.terms == b.terms
+}
+
+pub spec fn only_issued(before: Function, after: Function) -> Bool {
+  before.revisions.issued.is_prefix_of(after.revisions.issued) and every name: Text {
+    after.revisions.acknowledged_by(name) == before.revisions.acknowledged_by(name)
+  }
+}
+
 pub spec fn can_acknowledge(state: Function, at: Moment, number: Int) -> Bool {
   state.revisions.issued.get(number - 1) is some(revision) and revision.at <= at
 }
@@ -119,9 +158,11 @@ pub spec fn took_acknowledgment(
 
 pub spec fn is_same_but_for_acknowledgments(a: Function, b: Function) -> Bool {
   a.agreed == b.agreed
-    and identical(a.guarantee, b.guarantee)
+    and a.guarantee.guests == b.guarantee.guests
+    and a.guarantee.reduction_available(a.guarantee.period)
+      == b.guarantee.reduction_available(b.guarantee.period)
     and a.request == b.request
     and a.latest == b.latest
-    and a.count_ids == b.count_ids
     and a.revisions.issued == b.revisions.issued
+    and every id: Text { a.count_ids.has(id) == b.count_ids.has(id) }
 }
