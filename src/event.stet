@@ -35,13 +35,24 @@ pub fn replay<E>(
   as_of: Moment,
   on_refusal: fn(Size, Refusal) fails E,
 ) -> List<Status> {
+  spec start = Event(plan)
+
   claim never panics
+  claim if succeeds { result.map(each => each.name) == plan.functions.keys() }
+  claim if succeeds {
+    every each in result {
+      start.after_log_until(log, as_of).functions.get(each.name) is some(state)
+        and each.describes(state, plan.departments.keys(), as_of)
+    }
+  }
 
   // The whole log decides what's refused, so that an entry's fate doesn't depend on `as_of`.
   var whole = Event(plan), so_far = Event(plan)
   for index, entry in log {
     invariant whole.follows(plan), so_far.follows(plan)
     invariant so_far.is_view_of(whole, as_of)
+    invariant identical(whole, start.after_log(log[..index]))
+    invariant identical(so_far, start.after_log_until(log[..index], as_of))
 
     spec whole_before = whole
     spec so_far_before = so_far
@@ -123,4 +134,26 @@ fn Event.record(edit self, entry: Entry) {
 spec fn Event.can_take(self, entry: Entry) -> Bool {
   if entry.action is :acknowledge(seen) and not @departments.has(seen.department) { return false }
   @functions.get(entry.function) is some(state) and rules.can_take(state, entry)
+}
+
+// This is `record` in a form that claims can call. It returns none if the entry is refused.
+fn Event.after(self, entry: Entry) -> Event? {
+  var next = self
+  next.record(entry) catch _ { return none }
+  next
+}
+
+spec fn Event.after_log(self, log: [Entry]) -> Event {
+  entry = log.last() else return self
+  before = @after_log(log[..log.size - 1])
+  before.after(entry) else before
+}
+
+// This records just the entries that are dated by `as_of`, and that the whole log doesn't refuse.
+spec fn Event.after_log_until(self, log: [Entry], as_of: Moment) -> Event {
+  entry = log.last() else return self
+  earlier = log[..log.size - 1]
+  before = @after_log_until(earlier, as_of)
+  if entry.at > as_of or not @after_log(earlier).can_take(entry) { return before }
+  before.after(entry) else before
 }
