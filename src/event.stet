@@ -46,6 +46,12 @@ pub fn replay<E>(
     }
   }
 
+  // The caller hears of every entry that's left out, and of no other.
+  claim before refuse(index) { start.refuses(log, index) }
+  claim if succeeds {
+    every index in 0..log.size { not start.refuses(log, index) or refuse(index) called }
+  }
+
   // The whole log decides what's refused, so that an entry's fate doesn't depend on `as_of`.
   var whole = Event(plan), so_far = Event(plan)
   for index, entry in log {
@@ -53,11 +59,12 @@ pub fn replay<E>(
     invariant so_far.is_view_of(whole, as_of)
     invariant identical(whole, start.after_log(log[..index]))
     invariant identical(so_far, start.after_log_until(log[..index], as_of))
+    invariant every done in 0..index { not start.refuses(log, done) or refuse(done) called }
 
     spec whole_before = whole
     spec so_far_before = so_far
     whole.record(entry) catch reason {
-      on_refusal(index, reason)
+      refuse(index, reason, on_refusal)
       continue
     }
 
@@ -82,6 +89,11 @@ pub fn replay<E>(
   }
 
   so_far.functions.map((name, each) => Status(name, each, plan.departments.keys(), as_of))
+}
+
+// Claims can't name a closure's calls, so they name this function's.
+fn refuse<E>(index: Size, reason: Refusal, on_refusal: fn(Size, Refusal) fails E) {
+  on_refusal(index, reason)
 }
 
 spec fn Event.follows(self, plan: Plan) -> Bool {
@@ -147,6 +159,10 @@ spec fn Event.after_log(self, log: [Entry]) -> Event {
   entry = log.last() else return self
   before = @after_log(log[..log.size - 1])
   before.after(entry) else before
+}
+
+spec fn Event.refuses(self, log: [Entry], index: Int) -> Bool {
+  log.get(index) is some(entry) and not @after_log(log[..index]).can_take(entry)
 }
 
 // This records just the entries that are dated by `as_of`, and that the whole log doesn't refuse.
