@@ -1,5 +1,6 @@
 // The library's entry point, which replays the log of an event that has several functions.
 import ./function { Function }
+import ./harms
 import ./refusal { Refusal }
 import ./rules
 import ./status { Status }
@@ -46,6 +47,10 @@ pub fn replay<E>(
     }
   }
 
+  claim if succeeds {
+    every each in result { harms.is_harmless(each, plan.terms, log, as_of) }
+  }
+
   // The caller hears of every entry that's left out, and of no other.
   claim before refuse(index) { start.refuses(log, index) }
   claim if succeeds {
@@ -88,7 +93,14 @@ pub fn replay<E>(
     )
   }
 
-  so_far.functions.map((name, each) => Status(name, each, plan.departments.keys(), as_of))
+  statuses =
+    so_far.functions.map((name, each) => Status(name, each, plan.departments.keys(), as_of))
+  prove every each in statuses { harms.is_harmless(each, plan.terms, log, as_of) } by {
+    log_explains(start, each.name, log, log.size, as_of)
+    status_is_harmless(each, so_far.functions[each.name], plan.departments.keys(), log, as_of)
+  }
+
+  statuses
 }
 
 // Claims can't name a closure's calls, so they name this function's.

@@ -1,5 +1,6 @@
 // One function of an event, such as a lunch or a reception, as its counts and answers arrive.
 import ./guarantee { Guarantee }
+import ./harms
 import ./head_count { HeadCount }
 import ./numbers { Numbers }
 import ./refusal { Refusal }
@@ -39,7 +40,7 @@ pub type Function {
 
   // The numbers never change without a revision that tells the departments.
   claim match @revisions.issued.last() {
-    some(revision) => revision.numbers == Numbers(@agreed, @guarantee.guests, @terms)
+    some(revision) => revision.numbers.are_for(@agreed, @guarantee.guests, @terms)
     none => @guarantee.guests == 0
   }
 
@@ -56,7 +57,7 @@ pub type Function {
   // private helper, and the claim covers its callers.
   claim every method except [accept, settle] {
     if @latest is some(latest) and @terms.needs_consent(@starts - latest) {
-      asks_no_more(@numbers(), (old self).numbers())
+      harms.asks_no_more(@numbers(), (old self).numbers())
     }
   }
 
@@ -64,13 +65,6 @@ spec fn only_adds(count: HeadCount, base: HeadCount) -> Bool {
   count.guests >= base.guests
     and count.choices.size == base.choices.size
     and every i, choice in count.choices { choice.guests >= base.choices[i].guests }
-}
-
-spec fn asks_no_more(now: Numbers, before: Numbers) -> Bool {
-  now.guarantee <= before.guarantee
-    and now.prepare <= before.prepare
-    and now.choices.size == before.choices.size
-    and every i, choice in now.choices { choice.guests <= before.choices[i].guests }
 }
 
 pub fn Function.new(starts: Moment, meals: Set<Text>, take terms: Terms) -> Function {
@@ -88,9 +82,7 @@ pub fn Function.has_started(self, at: Moment) -> Bool { at > @starts }
 
 pub fn Function.numbers(self) -> Numbers {
   claim never panics
-  claim result.expected == @agreed.guests and result.choices == @agreed.choices
-  claim result.guarantee == @guarantee.guests
-  claim result.prepare == @terms.meals_to_prepare(@guarantee.guests)
+  claim result.are_for(@agreed, @guarantee.guests, @terms)
 
   Numbers(@agreed, @guarantee.guests, @terms)
 }

@@ -15,11 +15,18 @@ pub type Numbers {
   // Every guest who's expected is paid for, and every guest who's paid for has a meal.
   claim @expected <= @guarantee <= @prepare
 
+// The type's first claim then fixes `unassigned`.
+pub spec fn Numbers.are_for(self, count: HeadCount, guarantee: Guests, terms: Terms) -> Bool {
+  @expected == count.guests
+    and @choices == count.choices
+    and @guarantee == guarantee
+    and @prepare == terms.meals_to_prepare(guarantee)
+}
+
 pub fn Numbers.new(count: HeadCount, guarantee: Guests, terms: Terms) -> Numbers {
   proved require count.guests <= guarantee
   claim never panics
-  claim result.expected == count.guests and result.choices == count.choices
-  claim result.guarantee == guarantee and result.prepare == terms.meals_to_prepare(guarantee)
+  claim result.are_for(count, guarantee, terms)
 
   prepare = terms.meals_to_prepare(guarantee)
   unassigned = prepare - count.choices.sum(choice => choice.guests)

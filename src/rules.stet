@@ -115,7 +115,7 @@ pub spec fn is_dated(before: Function, after: Function, at: Moment) -> Bool {
   earlier = before.revisions.issued
   issued = after.revisions.issued
   after.latest == at
-    and if after.numbers() == before.numbers() {
+    and if after.agreed == before.agreed and after.guarantee.guests == before.guarantee.guests {
       issued == earlier
     } else {
       issued.size == earlier.size + 1 and earlier.is_prefix_of(issued) and issued.last()?.at == at

@@ -63,3 +63,80 @@ proof fn has_one_outcome(
   prove next_a.guarantee.guests == next_b.guarantee.guests
   prove next_a.guarantee.period == next_b.guarantee.period
 }
+
+// The log has an entry for each of this function's acknowledgments and late rises.
+spec fn is_explained(name: Str, state: Function, log: [Entry], as_of: Moment) -> Bool {
+  are_acknowledgments_logged(name, state, log, as_of) and are_rises_logged(name, state, log)
+}
+
+spec fn are_acknowledgments_logged(
+  name: Str,
+  state: Function,
+  log: [Entry],
+  as_of: Moment,
+) -> Bool {
+  every department: Text {
+    seen = state.revisions.acknowledged_by(department)
+    seen == 0 or harms.was_acknowledged(log, name, department, seen, as_of)
+  }
+}
+
+spec fn are_rises_logged(name: Str, state: Function, log: [Entry]) -> Bool {
+  every i, revision in state.revisions.issued {
+    if state.terms.needs_consent(state.starts - revision.at)
+        and harms.is_rise(state.revisions.issued, i) {
+      harms.was_accepted(log, name, revision.at)
+    }
+  }
+}
+
+proof fn stays_explained(
+  before: Function,
+  after: Function,
+  log: [Entry],
+  index: Size,
+  as_of: Moment,
+) {
+  require index < log.size, log[index].at <= as_of, rules.took(before, after, log[index])
+  require is_explained(log[index].function, before, log, as_of)
+  claim are_acknowledgments_logged(log[index].function, after, log, as_of)
+  claim are_rises_logged(log[index].function, after, log)
+}
+
+proof fn log_explains(start: Event, name: Str, log: [Entry], done: Size, as_of: Moment) {
+  require done <= log.size, every _, state in start.functions { rules.is_blank(state) }
+  claim if start.after_log_until(log[..done], as_of).functions.get(name) is some(state) {
+    is_explained(name, state, log, as_of) and start.functions.get(name)?.terms == state.terms
+  }
+
+  if done > 0 {
+    log_explains(start, name, log, done - 1, as_of)
+    before = start.after_log_until(log[..done - 1], as_of)
+    if log[done - 1].at <= as_of
+        and log[done - 1].function == name
+        and before.after(log[done - 1]) is some(after) {
+      stays_explained(before.functions[name], after.functions[name], log, done - 1, as_of)
+    }
+  }
+}
+
+proof fn status_is_harmless(
+  shown: Status,
+  state: Function,
+  departments: [Text],
+  log: [Entry],
+  as_of: Moment,
+) {
+  require shown.describes(state, departments, as_of), is_explained(shown.name, state, log, as_of)
+  claim harms.is_harmless(shown, state.terms, log, as_of)
+
+  prove every owed in shown.unacknowledged {
+    seen = state.revisions.acknowledged_by(owed.department)
+    every revision in shown.revisions {
+      revision.number <= seen
+        or owed.revision_numbers.get(revision.number - seen - 1) == revision.number
+    }
+  }
+
+  prove harms.has_no_hidden_revision(shown, log, as_of)
+}

@@ -1,0 +1,66 @@
+// What must never happen to the people who rely on a status. These compare it with the log itself,
+// and not with rules.stet, so they don't share any mistake that's there. Only claims use them.
+import ./event { Entry }
+import ./numbers { Numbers }
+import ./revisions { Revision }
+import ./status { Status }
+import ./terms { Terms }
+
+pub spec fn is_harmless(shown: Status, terms: Terms, log: [Entry], as_of: Moment) -> Bool {
+  opaque
+
+  has_no_hidden_revision(shown, log, as_of) and has_no_forced_increase(shown, terms, log)
+}
+
+// A department is never left unaware of a revision.
+pub spec fn has_no_hidden_revision(shown: Status, log: [Entry], as_of: Moment) -> Bool {
+  every owed in shown.unacknowledged {
+    every revision in shown.revisions {
+      owed.revision_numbers.has(revision.number)
+        or was_acknowledged(log, shown.name, owed.department, revision.number, as_of)
+    }
+  }
+}
+
+pub spec fn was_acknowledged(
+  log: [Entry],
+  name: Str,
+  department: Str,
+  number: Int,
+  as_of: Moment,
+) -> Bool {
+  any entry in log {
+    entry.function == name
+      and entry.at <= as_of
+      and entry.action is :acknowledge(seen)
+      and seen.department == department
+      and seen.revision >= number
+  }
+}
+
+// A late revision never gives the kitchen more to cook, unless it sent an acceptance at that time.
+pub spec fn has_no_forced_increase(shown: Status, terms: Terms, log: [Entry]) -> Bool {
+  every i, revision in shown.revisions {
+    if terms.needs_consent(shown.starts - revision.at) and is_rise(shown.revisions, i) {
+      was_accepted(log, shown.name, revision.at)
+    }
+  }
+}
+
+// The first revision is a rise from nothing.
+pub spec fn is_rise(issued: [Revision], index: Int) -> Bool {
+  not (1 <= index < issued.size and asks_no_more(issued[index].numbers, issued[index - 1].numbers))
+}
+
+pub spec fn asks_no_more(now: Numbers, before: Numbers) -> Bool {
+  now.guarantee <= before.guarantee
+    and now.prepare <= before.prepare
+    and now.choices.size == before.choices.size
+    and every i, choice in now.choices { choice.guests <= before.choices[i].guests }
+}
+
+pub spec fn was_accepted(log: [Entry], name: Str, at: Moment) -> Bool {
+  any entry in log {
+    entry.function == name and entry.at == at and entry.action is :accept(_)
+  }
+}
