@@ -1,5 +1,8 @@
 import random
-import ./model { Model, Order }
+import ./head_count { Choice }
+import ./model { Model, Order, Waiting }
+import ./numbers { Numbers }
+import ./random_events
 import ./samples { dinner_menu, dinner_time, hotel_terms, meals }
 
 fn wedding() -> Plan {
@@ -67,95 +70,80 @@ test "a backdated count is refused, whatever time is asked about" {
   expect refused == [1] and statuses[0].numbers.guarantee == 0
 }
 
-// One entry for the dinner, in a form that suits both the library and the model.
-data Step { hours: Int, move: Move }
-type Move = count(id: Int, Order) | answer(id: Int, is_yes: Bool) | acknowledge(Text, number: Int)
+fn order_of(guests: Guests, choices: [Choice]) -> Order {
+  Order { guests, meals: choices.map(choice => (choice.meal, Int(choice.guests))) }
+}
 
-// Walks through every period and past the start. Times are multiples of 12 hours, so that they
-// often tie or fall on a cutoff, and some go backward. Ids and revision numbers are often wrong.
-fn random_steps(edit rng: random.Rng) -> List<Step> {
-  var steps = List<Step>(), hours = 384, id = 0
-  while hours >= -24 {
-    hours -= 12 * [-1, 0, 0, 0, 0, 1, 1, 2][rng.below(8)]
-    move: Move = match rng.below(4) {
-      0 | 1 => {
-        id += min(rng.below(10), 1)
-        :count(id, Order {
-          guests: 90 + rng.below(25),
-          beef: 48 + rng.below(3),
-          fish: 42 + rng.below(3),
-        })
-      }
-      2 => :answer(id - rng.below(4) / 3, rng.below(3) > 0)
-      else => :acknowledge(["kitchen", "billing"][rng.below(2)], rng.below(id + 2))
-    }
+fn expect_numbers(actual: Numbers, plain: Model, guarantee: Int, order: Order) {
+  expect order_of(actual.expected, actual.choices) == order
+  expect actual.guarantee == guarantee
+  expect actual.prepare == plain.prepare(guarantee)
+  expect actual.unassigned == plain.prepare(guarantee) - order.meals.sum(meal => meal.1)
+}
 
-    steps.push(Step { hours, move })
+fn expect_status(actual: Status, plain: Model, as_of: Moment) {
+  expect actual.starts == plain.starts()
+  expect_numbers(actual.numbers, plain, plain.guarantee(), plain.order())
+  expect actual.reduction_available == plain.available(as_of)
+  expect actual.revisions.map(each => each.at) == plain.versions.map(each => each.at)
+  for i, version in plain.versions {
+    expect_numbers(actual.revisions[i].numbers, plain, version.guarantee, version.order)
   }
 
-  steps
-}
-
-fn Step.entry(self) -> Entry {
-  before_dinner(1h * @hours, "dinner", match @move {
-    :count(id, order) =>
-      :count(Count { id: "{id}", guests: order.guests, meals: meals(order.beef, order.fish) })
-    :answer(id, is_yes) => if is_yes { :accept("{id}") } else { :decline("{id}") }
-    :acknowledge(department, revision) => :acknowledge(Acknowledgment { department, revision })
-  })
-}
-
-fn Step.apply(self, edit plain: Model) -> Bool {
-  match @move {
-    :count(id, order) => plain.count(@hours, id, order)
-    :answer(id, is_yes) => plain.answer(@hours, id, is_yes)
-    :acknowledge(department, number) => plain.acknowledge(@hours, department, number)
-  }
-}
-
-fn expect_agreement(actual: Status, plain: Model, hours: Int) {
-  order = plain.order()
-  expect actual.numbers.expected == order.guests
-  expect actual.numbers.guarantee == plain.guarantee()
-  expect actual.numbers.prepare == plain.prepare()
-  expect actual.numbers.choices.map(choice => Int(choice.guests)) == [order.beef, order.fish]
-  expect actual.numbers.unassigned == plain.prepare() - order.beef - order.fish
-  expect actual.reduction_available == plain.available(hours)
-  expect actual.revisions.map(each => (each.at, Int(each.numbers.guarantee)))
-    == plain.versions.map(each => (dinner_time - 1h * each.hours, each.guarantee))
-  expect actual.unacknowledged.map(each => each.revision_numbers)
-    == [plain.unacknowledged("kitchen"), plain.unacknowledged("billing")]
+  expect actual.unacknowledged.map(each => (each.department, each.revision_numbers))
+    == plain.plan.departments.map(name => (name, plain.unacknowledged(name)))
 
   match actual.consent {
     :nothing_awaited => expect plain.waiting is none
     :awaiting(request) | :lapsed(request) => {
-      expect (actual.consent is :lapsed(_)) == (hours < 0)
-      expect plain.waiting is some((id, asked))
-        and request.id == "{id}"
-        and request.count.guests == asked.guests
-        and request.count.choices.map(choice => Int(choice.guests)) == [asked.beef, asked.fish]
+      expect (actual.consent is :lapsed(_)) == (as_of > plain.starts())
+      order = order_of(request.count.guests, request.count.choices)
+      expect plain.waiting == Waiting { id: request.id, at: request.at, order }
+    }
+  }
+}
+
+fn expect_agreement(plan: Plan, log: [Entry], times: [Moment]) {
+  objections = model.objections(plan, log)
+  expected_refusals = List.filled_by(log.size, i => i).filter(i => not objections[i].is_empty())
+  for as_of in times {
+    var refusals = List<Int>()
+    statuses = replay(plan, log, as_of, (index, reason) => {
+      expect objections[index].has(reason)
+      refusals.push(index)
+    })
+
+    expect refusals == expected_refusals
+    expect statuses.map(each => each.name) == plan.functions.keys()
+    for actual in statuses {
+      var plain = Model { plan, name: actual.name }
+      for i, entry in log {
+        if entry.function == actual.name and entry.at <= as_of and objections[i].is_empty() {
+          plain.apply(entry)
+        }
+      }
+
+      expect_status(actual, plain, as_of)
     }
   }
 }
 
 test "a replay agrees with the plain model in every period" (seed: u32) {
   var rng = random.new(seed)
-  steps = random_steps(edit rng)
-  log = steps.map(step => step.entry())
+  hours = [400, 336, 335, 240, 168, 167, 72, 60, 48, 24, 0, -100]
+  log = random_events.log(edit rng, wedding())
+  expect_agreement(wedding(), log, hours.map(lead => dinner_time - 1h * lead))
+}
 
-  var whole = Model {}, recorded = List<Step>(), expected_refusals = List<Size>()
-  for index, step in steps {
-    if step.apply(edit whole) { recorded.push(step) } else { expected_refusals.push(index) }
-  }
+test "a replay agrees with the plain model for any terms, functions and menus" (seed: u32) {
+  var rng = random.new(seed)
+  plan = random_events.plan(edit rng)
+  log = random_events.log(edit rng, plan)
+  var times: List<Moment> = [dinner_time + 900_000h]
+  for offset in [-1us, 0us, 0us, 1us] { times.push(log[rng.below(log.size)].at + offset) }
+  expect_agreement(plan, log, times)
+}
 
-  for hours in [400, 336, 335, 240, 168, 167, 72, 60, 48, 24, 0, -100] {
-    var plain = Model {}, refusals = List<Size>()
-    for step in recorded {
-      if step.hours >= hours { expect step.apply(edit plain) }
-    }
-
-    statuses = replay(wedding(), log, dinner_time - 1h * hours, (index, _) => refusals.push(index))
-    expect refusals == expected_refusals
-    expect_agreement(statuses[0], plain, hours)
-  }
+test "a replay agrees with the plain model on an empty log" {
+  expect_agreement(wedding(), [], [dinner_time])
 }

@@ -1,30 +1,59 @@
-// A plain version of the rules in SPEC.md and NOTES.md, for one function under the sample terms.
-// It calls nothing of the library's. Its times are whole hours before the function starts.
+// A plain version of the rules in SPEC.md and NOTES.md, for any plan. It reads the library's input
+// types, and calls none of its functions.
+import ./event { Count, Entry, Plan }
+import ./refusal { Refusal }
 
-pub data Order { guests: Int = 0, beef: Int = 0, fish: Int = 0 }
-pub data Version { hours: Int, guarantee: Int, order: Order }
+pub data Order { guests: Int, meals: List<(Text, Int)> }
+pub data Version { at: Moment, guarantee: Int, order: Order }
+pub data Waiting { id: Text, at: Moment, order: Order }
 
+// One function of the plan.
 pub data Model {
+  plan: Plan,
+  name: Text,
+  taken: List<Entry> = [],
   versions: List<Version> = [],
-  waiting: (Int, Order)? = none,
-  count_ids: List<Int> = [],
-  entry_hours: List<Int> = [],
-  acknowledgments: List<(Text, Int)> = [],
+  waiting: Waiting? = none,
 }
 
+// Returns every reason to refuse each entry, since no rule says which of several is given.
+pub fn objections(plan: Plan, log: [Entry]) -> List<List<Refusal>> {
+  var models = plan.functions.map((name, _) => Model { plan, name })
+  var found = List<List<Refusal>>()
+  for entry in log {
+    if edit models.first_where(each => each.name == entry.function) is some(plain) {
+      reasons = plain.objections_to(entry)
+      if reasons.is_empty() { plain.apply(entry) }
+      found.push(reasons)
+    } else {
+      found.push([:unknown_function(entry.function)])
+    }
+  }
+
+  found
+}
+
+pub fn Model.starts(self) -> Moment { @plan.functions[@name].starts }
 pub fn Model.guarantee(self) -> Int { @versions.last()?.guarantee else 0 }
-pub fn Model.order(self) -> Order { @versions.last()?.order else Order {} }
-pub fn Model.prepare(self) -> Int { (@guarantee() * 103 + 99) / 100 }
+
+pub fn Model.order(self) -> Order {
+  @versions.last()?.order else @order_for(Count { id: "", guests: 0 })
+}
+
+pub fn Model.prepare(self, guarantee: Int) -> Int {
+  (guarantee * (10_000 + @plan.terms.overset_percent.units) + 9999) / 10_000
+}
 
 // Adds up the period's falls afresh, where the library keeps a running allowance.
-pub fn Model.available(self, hours: Int) -> Int {
-  if hours >= 336 { return @guarantee() }
-  if hours < 48 { return 0 }
-  (cutoff, percent) = if hours >= 168 { (336, 10) } else { (168, 5) }
+pub fn Model.available(self, at: Moment) -> Int {
+  if at > @starts() { return 0 }
+  passed = @plan.terms.cutoffs.filter(each => at > @deadline(each.hours_before))
+  cutoff = passed.min_by(each => each.hours_before) else return @guarantee()
+  opened = @deadline(cutoff.hours_before)
 
-  var level = @versions.last_where(version => version.hours >= cutoff)?.guarantee else 0
-  var left = level * percent / 100
-  for version in @versions.filter(each => each.hours < cutoff) {
+  var level = @versions.last_where(version => version.at <= opened)?.guarantee else 0
+  var left = level * cutoff.allowance_percent.units / 10_000
+  for version in @versions.filter(each => each.at > opened) {
     if version.guarantee < level { left -= level - version.guarantee }
     level = version.guarantee
   }
@@ -33,52 +62,79 @@ pub fn Model.available(self, hours: Int) -> Int {
 }
 
 pub fn Model.unacknowledged(self, department: Str) -> List<Int> {
-  List.filled_by(@versions.size, i => i + 1).filter(number => {
-    not @acknowledgments.any(((who, seen)) => who == department and seen >= number)
-  })
+  List.filled_by(@versions.size, i => i + 1).filter(number => not @taken.any(entry => {
+    entry.action is :acknowledge(seen) and seen.department == department and seen.revision >= number
+  }))
 }
 
-// This and the next two return false for an entry that's refused.
-pub fn Model.count(edit self, hours: Int, id: Int, asked: Order) -> Bool {
-  if not @is_in_time(hours) or @count_ids.has(id) { return false }
-  if asked.beef + asked.fish > asked.guests { return false }
+// Takes an entry that there's no objection to.
+pub fn Model.apply(edit self, entry: Entry) {
+  match entry.action {
+    :count(count) => {
+      asked = @order_for(count)
+      var order = copy asked
+      if entry.at > @deadline(@plan.terms.consent_hours_before) {
+        order.guests = min(order.guests, @guarantee())
+        for i, agreed in @order().meals { order.meals[i].1 = min(order.meals[i].1, agreed.1) }
+      }
 
-  var order = asked
-  if hours < 72 {
-    if order.guests > @guarantee() { order.guests = @guarantee() }
-    if order.beef > @order().beef { order.beef = @order().beef }
-    if order.fish > @order().fish { order.fish = @order().fish }
+      @bind(entry.at, max(order.guests, @guarantee() - @available(entry.at)), order)
+      @waiting = if order == asked {
+        none
+      } else {
+        Waiting { id: count.id, at: entry.at, order: asked }
+      }
+    }
+    :accept(_) => if @waiting.take() is some(request) {
+      @bind(entry.at, max(request.order.guests, @guarantee()), request.order)
+    }
+    :decline(_) => @waiting = none
+    :acknowledge(_) => {}
   }
 
-  @bind(hours, max(order.guests, @guarantee() - @available(hours)), order)
-  @waiting = if order == asked { none } else { (id, asked) }
-  @count_ids.push(id)
-  @entry_hours.push(hours)
-  true
+  @taken.push(entry)
 }
 
-pub fn Model.answer(edit self, hours: Int, id: Int, is_yes: Bool) -> Bool {
-  (waiting_id, order) = @waiting else return false
-  if waiting_id != id or not @is_in_time(hours) { return false }
-  if is_yes { @bind(hours, max(order.guests, @guarantee()), order) }
-  @waiting = none
-  @entry_hours.push(hours)
-  true
+fn Model.objections_to(self, entry: Entry) -> List<Refusal> {
+  var reasons = List<Refusal>()
+  match entry.action {
+    :count(count) => {
+      if @taken.any(each => each.action is :count(earlier) and earlier.id == count.id) {
+        reasons.push(:repeated_id(count.id))
+      }
+
+      if count.meals.values().sum() > count.guests { reasons.push(:more_choices_than_guests) }
+      for meal, _ in count.meals {
+        if not @plan.functions[@name].menu.has(meal) { reasons.push(:unknown_meal(meal)) }
+      }
+    }
+    :accept(id) | :decline(id) => if @waiting?.id != id { reasons.push(:not_awaiting(id)) }
+    :acknowledge(seen) => {
+      if not @plan.departments.has(seen.department) {
+        reasons.push(:unknown_department(seen.department))
+      }
+
+      issued = @versions.count(version => version.at <= entry.at)
+      if not (1 <= seen.revision <= issued) { reasons.push(:not_issued(seen.revision)) }
+      return reasons
+    }
+  }
+
+  if entry.at > @starts() { reasons.push(:already_started) }
+  times = @taken.filter(each => each.action is not :acknowledge(_)).map(each => each.at)
+  if times.max() is some(latest) and latest > entry.at { reasons.push(:out_of_order(latest)) }
+  reasons
 }
 
-pub fn Model.acknowledge(edit self, hours: Int, department: Str, number: Int) -> Bool {
-  version = @versions.get(number - 1) else return false
-  if hours > version.hours { return false }
-  @acknowledgments.push((department, number))
-  true
+fn Model.deadline(self, hours_before: Int) -> Moment { @starts() - 1h * hours_before }
+
+fn Model.order_for(self, count: Count) -> Order {
+  meals = @plan.functions[@name].menu.map(meal => (meal, Int(count.meals.get(meal) else 0)))
+  Order { guests: count.guests, meals }
 }
 
-fn Model.is_in_time(self, hours: Int) -> Bool {
-  hours >= 0 and @entry_hours.all(earlier => earlier >= hours)
-}
-
-fn Model.bind(edit self, hours: Int, guarantee: Int, order: Order) {
+fn Model.bind(edit self, at: Moment, guarantee: Int, order: Order) {
   if guarantee != @guarantee() or order != @order() {
-    @versions.push(Version { hours, guarantee, order })
+    @versions.push(Version { at, guarantee, order })
   }
 }

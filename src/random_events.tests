@@ -1,0 +1,117 @@
+// Random plans and logs. Their times are nearly all multiples of 12 hours from the sample dinner,
+// so that they often tie or fall on a cutoff.
+import random { Rng }
+import ./event { Acknowledgment, Action, Count, Entry, FunctionPlan, Plan }
+import ./model
+import ./samples { dinner_time }
+import ./terms { Cutoff, Guests, Percent, Terms }
+
+const falling_percents: List<Percent> = [100, 50, 33.33, 10, 5, 2.5, 0.01, 0]
+
+pub fn plan(edit rng: Rng) -> Plan {
+  var functions = Map<Text, FunctionPlan>()
+  for name in some_of(edit rng, ["dinner", "brunch", "tea"]) {
+    menu = some_of(edit rng, ["beef", "fish", "vegan", "Beef"])
+    functions[name] = FunctionPlan { starts: dinner_time + 12h * rng.below(8), menu }
+  }
+
+  departments = some_of(edit rng, ["kitchen", "service", "billing"])
+  Plan { terms: random_terms(edit rng), departments, functions }
+}
+
+// Shuffles the functions' entries together, with a few for one that isn't in the plan.
+pub fn log(edit rng: Rng, planned: Plan) -> List<Entry> {
+  var entries = entries_for(edit rng, planned, "gala", FunctionPlan { starts: dinner_time })
+  entries.truncate(2)
+  for name, each in planned.functions {
+    var position = 0
+    for entry in entries_for(edit rng, planned, name, each) {
+      position = min(position + rng.below(4), entries.size)
+      entries.insert(position, entry)
+      position += 1
+    }
+  }
+
+  entries
+}
+
+fn random_terms(edit rng: Rng) -> Terms {
+  var cutoffs = List<Cutoff>(), hours_before = 12 * rng.below(32), strictness = rng.below(4)
+  while hours_before >= 0 and strictness < falling_percents.size and rng.below(8) > 0 {
+    cutoffs.push(Cutoff { hours_before, allowance_percent: falling_percents[strictness] })
+    hours_before -= 12 * (1 + rng.below(10))
+    strictness += rng.below(4)
+  }
+
+  consent_hours_before = [0, 24, 72, 168, 360][rng.below(5)]
+  overset_percent = falling_percents[rng.below(falling_percents.size)]
+  Terms { cutoffs, consent_hours_before, overset_percent }
+}
+
+// Walks through every period and past the start. Some times go backward, and ids and revision
+// numbers are often wrong.
+fn entries_for(edit rng: Rng, planned: Plan, name: Str, target: FunctionPlan) -> List<Entry> {
+  size = [4, 100, 5000, 1_000_000_000][rng.below(4)]
+  departments = planned.departments.keys() + ["spa"]
+  var entries = List<Entry>(), hours = 384, id = 0
+  while hours >= -24 {
+    hours -= 12 * [-1, 0, 0, 0, 0, 1, 1, 2][rng.below(8)]
+    var at = target.starts - 1h * hours + 1us * (rng.below(10) / 9)
+    action: Action = match rng.below(4) {
+      0 | 1 => {
+        id += min(rng.below(10), 1)
+        :count(random_count(edit rng, "{id}", target.menu, size))
+      }
+      2 => {
+        answered = "{id - rng.below(4) / 3}"
+        if rng.below(3) > 0 { :accept(answered) } else { :decline(answered) }
+      }
+      else => {
+        at += 12h * [-4, 0, 0, 4][rng.below(4)]  // These are taken out of order.
+        department = departments[rng.below(departments.size)]
+        :acknowledge(Acknowledgment { department, revision: rng.below(id + 2) })
+      }
+    }
+
+    entries.push(Entry { at, function: name, action })
+  }
+
+  entries
+}
+
+// Most counts are near `size`, so that several falls share an allowance, and some are far from it.
+fn random_count(edit rng: Rng, id: Str, menu: Set<Text>, size: Int) -> Count {
+  guests = if rng.below(6) > 0 { size * (90 + rng.below(25)) / 100 } else { rng.below(size * 4) }
+  var meals = Map<Text, Guests>()
+  for meal in menu.keys().reversed() {
+    if rng.below(10) > 0 {
+      meals[meal] = min(guests, size * 9 / 10) / menu.size + rng.below(3)
+    }
+  }
+
+  if rng.below(30) == 0 { meals["soup"] = rng.below(2) }
+  Count { id, guests, meals }
+}
+
+// Returns most of the names, in any order.
+fn some_of(edit rng: Rng, take names: List<Text>) -> Set<Text> {
+  rng.shuffle(edit names)
+  Set.of(names.first_items(rng.below(names.size * 2)))
+}
+
+// If nearly every entry were refused, agreeing with the model would show very little.
+test "random logs have plenty of each action that's taken" {
+  var rng = random.new(1), taken = List<Action>()
+  for _ in 0..40 {
+    planned = plan(edit rng)
+    entries = log(edit rng, planned)
+    for i, reasons in model.objections(planned, entries) {
+      if reasons.is_empty() { taken.push(entries[i].action) }
+    }
+  }
+
+  expect taken.count(action => action is :count(_)) >= 400
+  expect taken.count(action => action is :accept(_)) >= 20
+  expect taken.count(action => action is :decline(_)) >= 10
+  expect taken.count(action => action is :acknowledge(_)) >= 100
+}
