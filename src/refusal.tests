@@ -1,0 +1,17 @@
+import ./samples { dinner_time }
+
+fn message(reason: Refusal) -> Text { "{reason}" }
+
+test message {
+  :unknown_function("gala")  => "the plan has no function named gala"
+  :unknown_department("spa") => "the plan has no department named spa"
+  :unknown_meal("soup")      => "the menu has no meal named soup"
+  :more_choices_than_guests  => "there are more meal choices than guests"
+  :repeated_id("d1")         => "the function already has a count with the id d1"
+  :not_awaiting("d1")        => "count d1 isn't awaiting consent"
+  :already_started           => "the function had already started"
+  :not_issued(3)             => "revision 3 hadn't been issued"
+}
+
+expect message(:out_of_order(dinner_time))
+  == "the function already has a later count or answer, at 2027-06-12T18:00:00.000Z"
