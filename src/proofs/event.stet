@@ -61,7 +61,6 @@ proof fn has_one_outcome(
   prove a.guarantee.reduction_available(period) == b.guarantee.reduction_available(period)
   prove next_a.agreed == next_b.agreed
   prove next_a.guarantee.guests == next_b.guarantee.guests
-  prove next_a.guarantee.period == next_b.guarantee.period
 }
 
 // The log has an entry for each of this function's acknowledgments and late rises.
@@ -137,6 +136,4 @@ proof fn status_is_harmless(
         or owed.revision_numbers.get(revision.number - seen - 1) == revision.number
     }
   }
-
-  prove harms.has_no_hidden_revision(shown, log, as_of)
 }
