@@ -80,24 +80,45 @@ fn main() {
 
 ## What's proved and what's tested
 
-These are proved of each function, for any counts, answers and acknowledgments:
+These are proved of each function, for any counts, answers and acknowledgments.
+[src/rules.stet](src/rules.stet) says exactly which entries are taken, and what each one does.
 
 - The falls of the guarantee in one period never add up to more than that period's allowance.
 - A valid count that's in time is always taken, and gets all of the reduction that was available. It
   never raises the guarantee above the number that it asks for.
 - Once consent is needed, only an acceptance raises the guarantee, the number to cook for or the
   count of any chosen meal. It has to name the request that's waiting, and grants just that one.
+- A count waits just when it's late and would raise the guarantee or a meal. Meanwhile each meal
+  stands at the lesser of what's asked for and what was agreed, and the guests expected at the lesser
+  of what's asked for and what was guaranteed.
 - Meal choices and unassigned meals add up exactly to the number to cook for, which is never less
   than the guarantee.
-- The latest revision always holds the current numbers, and no revision is rewritten. Only an
-  acknowledgment takes one off a department's list.
+- An entry issues one revision if it changes the numbers, and otherwise none. That revision holds the
+  new numbers, bears the entry's time, and is never rewritten.
+- Only a department's own acknowledgment takes a revision off its list. It's taken just when the
+  revision that it names had been issued by its time.
 - An entry that's refused changes nothing, and no entry changes another function.
 
-These are only tested: passing each entry's details to its function, replaying up to a given time,
-listing the awaited request and each department's revisions in a status, reading the JSON and writing
-the report. Replays of random logs are compared with a plain model, and the built command is run on
-200,000 counts.
+These are proved of `replay`, for any plan, log and time:
 
-The proofs cover calls that return, and don't rule out a panic. Ranges and the order of cutoffs are
-checked at run time, as is that a `Function` isn't asked about a time before its latest count or
-answer.
+- Each function starts with no count, and with the plan's start, menu and terms. Each entry reaches
+  its function as the action that it is, with its own time and details.
+- There's a status for each function, in the plan's order. It shows the numbers, the reduction
+  available, the waiting or lapsed request, the revisions and each department's list, after just the
+  entries that are dated by that time and aren't refused.
+- A revision is on a department's list unless the log has that department's acknowledgment of it, or
+  of a later one, by that time. No late revision gives the kitchen more to cook unless the log has an
+  acceptance for that function at that revision's time. See [src/harms.stet](src/harms.stet).
+- Every entry that the rules refuse is picked out to be reported, and no other.
+- It never panics, though it could run out of memory.
+
+The proofs of `replay` are for the closure that the command passes, which carries on after a refusal.
+Stopping at one is only tested, as is that the closure is given the right index and reason.
+
+The proofs begin at the plan and the log, and end at the statuses. Reading the JSON and the options,
+writing the report and the exit codes are only tested, and no proof rules out a panic there. Replays
+of random logs, under random terms, functions, menus and departments, are compared with a plain
+model. The built command is run on 200,000 counts.
+
+Ranges and the order of cutoffs are checked at run time. So is that code which uses a `Function`
+directly doesn't ask about a time before its latest count or answer.
