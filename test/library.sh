@@ -1,0 +1,13 @@
+#!/bin/sh
+# Adds the library to a new project, as its users do, and runs README.md's example there.
+set -eu
+
+library=$(cd "$(dirname "$0")/.." && pwd)
+
+stet new caller tool empty > /dev/null
+cd caller
+stet add "$library" hotel/banquet
+awk '/^```/ { inside = ($0 == "```stet"); next } inside' "$library/README.md" > src/main.stet
+
+printed=$(stet run)
+[ "$printed" = "Lunch: 190" ] || { echo "expected 'Lunch: 190', but got '$printed'"; exit 1; }
