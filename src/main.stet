@@ -1,11 +1,11 @@
 // banquet [FILE] [--at TIME]
 //
 // Exits with 1 if an entry was refused, 2 if the input can't be used, and 3 if output was lost.
+import banquet { Entry, Plan }
 import cli
 import io
 import json { Json }
 import time
-import ./event { Entry, Plan }
 import ./report
 
 // Replays an event's guest counts, and prints the binding numbers for each function.
@@ -30,7 +30,7 @@ fn main() -> u8 {
   as_of = options.at?.moment() else Clock.now()
 
   var exit_code: u8 = 0
-  statuses = event.replay(input.plan, input.log, as_of, (index, reason) => {
+  statuses = banquet.replay(input.plan, input.log, as_of, (index, reason) => {
     exit_code = io.report(1, "banquet: log[{index}] was refused: {reason}")
   })
 

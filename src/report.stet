@@ -1,10 +1,8 @@
 // Writes statuses as text for people to read.
+import banquet { Backlog, Numbers, Request, Status }
 import printf { replace_control_chars }
 import time
 import unicode
-import ./function { Request }
-import ./numbers { Numbers }
-import ./status { Backlog, Status }
 
 pub fn render(statuses: [Status], as_of: Moment) -> Text {
   var output = "As of {format_time(as_of)}\n"

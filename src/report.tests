@@ -1,4 +1,4 @@
-import ./function { Function }
+import banquet { Function }
 import ./samples { dinner_menu, dinner_time, hotel_terms, meals }
 
 fn report_on(dinner: Function, at: Moment, name: Str = "Dinner") -> Text {
