@@ -48,12 +48,12 @@ Only acknowledgments are taken once a function has started.
 
 ## The library
 
-Start at `replay` in [src/event.stet](src/event.stet). To follow one function as its entries arrive,
-use `Function` in [src/function.stet](src/function.stet). Neither reads the clock or any file.
+Add it to your project with `stet add DIR hotel/banquet`, where DIR is this folder, and start at
+`replay` in [banquet.stet](banquet.stet). To follow one function as its entries arrive, use
+[`Function`](src/function.stet). Neither reads the clock or any file.
 
 ```stet
-import /src/event { Count, Entry, FunctionPlan, Plan }
-import /src/terms { Cutoff, Terms }
+import hotel/banquet { Count, Cutoff, Entry, FunctionPlan, Plan, Terms }
 
 fn main() {
   now = Clock.now()
@@ -72,7 +72,7 @@ fn main() {
   ]
 
   // This stops at a refused entry. To carry on without the entry, return from the closure.
-  for status in event.replay(plan, log, now, (_, reason) => fail reason) {
+  for status in banquet.replay(plan, log, now, (_, reason) => fail reason) {
     Console.print("{status.name}: {status.numbers.guarantee}")  // Lunch: 190
   }
 }

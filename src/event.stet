@@ -1,4 +1,4 @@
-// The library's entry point, which replays the log of an event that has several functions.
+// Replays the log of an event that has several functions.
 import ./function { Function }
 import ./harms
 import ./refusal { Refusal }

@@ -102,7 +102,8 @@ fn Function.check_time(self, at: Moment) {
 }
 
 // Records the client's whole count, which replaces their last one and any request that's waiting.
-pub fn Function.submit(edit self, at: Moment, id: Str, guests: Guests, meals: Map<Text, Guests>) {
+pub fn Function.submit(edit self, at: Moment, id: Str, guests: Guests, meals: Map<Text, Guests>)
+    fails Refusal {
   claim if fails { identical(self, old self) }
   claim if succeeds { rules.is_dated(old self, self, at) }
   claim succeeds == rules.can_count(old self, at, id, guests, meals)
@@ -144,7 +145,7 @@ pub fn Function.submit(edit self, at: Moment, id: Str, guests: Guests, meals: Ma
 }
 
 // The kitchen names the request, so that an answer to an old one can't commit it to a newer one.
-pub fn Function.accept(edit self, at: Moment, id: Str) {
+pub fn Function.accept(edit self, at: Moment, id: Str) fails Refusal {
   claim if fails { identical(self, old self) }
   claim succeeds == rules.can_answer(old self, at, id)
   claim if succeeds { rules.is_dated(old self, self, at) }
@@ -156,7 +157,7 @@ pub fn Function.accept(edit self, at: Moment, id: Str) {
   @settle(at, count, wanted_guarantee: max(count.guests, @guarantee.guests))
 }
 
-pub fn Function.decline(edit self, at: Moment, id: Str) {
+pub fn Function.decline(edit self, at: Moment, id: Str) fails Refusal {
   claim if fails { identical(self, old self) }
   claim succeeds == rules.can_answer(old self, at, id)
   claim if succeeds { rules.is_dated(old self, self, at) }
@@ -168,7 +169,7 @@ pub fn Function.decline(edit self, at: Moment, id: Str) {
 }
 
 // This may come after the start, and in any order, since it doesn't affect the numbers.
-pub fn Function.acknowledge(edit self, at: Moment, department: Str, revision: Int) {
+pub fn Function.acknowledge(edit self, at: Moment, department: Str, revision: Int) fails Refusal {
   claim if fails { identical(self, old self) }
   claim identical(self, Function { ..old self, revisions: @revisions })
   claim succeeds == rules.can_acknowledge(old self, at, revision)

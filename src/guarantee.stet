@@ -33,9 +33,9 @@ pub spec fn is_same_or_later(period: Cutoff?, previous: Cutoff?) -> Bool {
   period is some(later) and (later == earlier or later.hours_before < earlier.hours_before)
 }
 
-pub fn Guarantee.new() -> Guarantee { Guarantee {} }
+internal fn Guarantee.new() -> Guarantee { Guarantee {} }
 
-pub fn Guarantee.reduction_available(self, period: Cutoff?) -> Guests {
+internal fn Guarantee.reduction_available(self, period: Cutoff?) -> Guests {
   claim result <= @guests
   claim if period is none { result == @guests }
   claim if period is some(cutoff) and cutoff.allowance_percent == 0 { result == 0 }
@@ -45,7 +45,7 @@ pub fn Guarantee.reduction_available(self, period: Cutoff?) -> Guests {
 }
 
 // Rises to `wanted`, or falls as near to it as the allowance lets it.
-pub fn Guarantee.move_toward(edit self, wanted: Guests, period: Cutoff?) {
+internal fn Guarantee.move_toward(edit self, wanted: Guests, period: Cutoff?) {
   proved require is_same_or_later(period, @period)
   claim @guests == max(wanted, old @guests - (old self).reduction_available(period))
   claim @period == period

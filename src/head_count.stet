@@ -14,7 +14,7 @@ pub spec fn HeadCount.follows(self, menu: [Text]) -> Bool {
   @choices.size == menu.size and every i, choice in @choices { choice.meal == menu[i] }
 }
 
-pub fn HeadCount.nobody(menu: [Text]) -> HeadCount {
+internal fn HeadCount.nobody(menu: [Text]) -> HeadCount {
   claim result.guests == 0 and result.follows(menu)
 
   HeadCount { guests: 0, choices: menu.map(meal => Choice { meal, guests: 0 }) }
@@ -25,7 +25,7 @@ pub spec fn is_valid_count(menu: [Text], guests: Guests, chosen: Map<Text, Guest
 }
 
 // Nobody has chosen a meal that `chosen` leaves out.
-pub fn HeadCount.new(menu: [Text], guests: Guests, chosen: Map<Text, Guests>) -> HeadCount {
+internal fn HeadCount.new(menu: [Text], guests: Guests, chosen: Map<Text, Guests>) -> HeadCount {
   claim succeeds == is_valid_count(menu, guests, chosen)
   claim if succeeds { result.guests == guests and result.choices.size == menu.size }
   claim if succeeds {
@@ -44,7 +44,7 @@ pub fn HeadCount.new(menu: [Text], guests: Guests, chosen: Map<Text, Guests>) ->
 }
 
 // Cuts this count down to at most `guests` in all, and at most `limits` of each meal.
-pub fn HeadCount.capped(self, guests: Guests, limits: [Choice]) -> HeadCount {
+internal fn HeadCount.capped(self, guests: Guests, limits: [Choice]) -> HeadCount {
   proved require limits.size == @choices.size
   proved require limits.sum(limit => limit.guests) <= guests
   claim result.guests == min(@guests, guests) and result.choices.size == @choices.size

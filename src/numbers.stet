@@ -23,7 +23,7 @@ pub spec fn Numbers.are_for(self, count: HeadCount, guarantee: Guests, terms: Te
     and @prepare == terms.meals_to_prepare(guarantee)
 }
 
-pub fn Numbers.new(count: HeadCount, guarantee: Guests, terms: Terms) -> Numbers {
+internal fn Numbers.new(count: HeadCount, guarantee: Guests, terms: Terms) -> Numbers {
   proved require count.guests <= guarantee
   claim never panics
   claim result.are_for(count, guarantee, terms)

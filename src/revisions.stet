@@ -13,7 +13,7 @@ pub type Revisions {
   // Nobody has acknowledged a revision in advance, so a new one is on every department's list.
   claim every _, number in @acknowledged { number <= @issued.size }
 
-pub fn Revisions.new() -> Revisions { Revisions {} }
+internal fn Revisions.new() -> Revisions { Revisions {} }
 
 pub fn Revisions.acknowledged_by(self, department: Str) -> Size {
   claim result <= @issued.size
@@ -29,7 +29,7 @@ pub fn Revisions.unacknowledged_by(self, department: Str) -> [Revision] {
   @issued[@acknowledged_by(department)..]
 }
 
-pub fn Revisions.issue(edit self, at: Moment, take numbers: Numbers) {
+internal fn Revisions.issue(edit self, at: Moment, take numbers: Numbers) {
   claim @issued == old @issued + [Revision { number: @issued.size, at, numbers: old numbers }]
   claim every department: Text {
     @acknowledged_by(department) == (old self).acknowledged_by(department)
@@ -39,7 +39,7 @@ pub fn Revisions.issue(edit self, at: Moment, take numbers: Numbers) {
 }
 
 // A revision holds all of the numbers, so acknowledging it covers the ones before it too.
-pub fn Revisions.acknowledge(edit self, at: Moment, department: Str, number: Int) {
+internal fn Revisions.acknowledge(edit self, at: Moment, department: Str, number: Int) {
   claim if fails { identical(self, old self) }
   claim succeeds == (1 <= number <= @issued.size and @issued[number - 1].at <= at)
   claim @issued == old @issued
