@@ -105,6 +105,11 @@ test "no reduction is available after the start" {
   expect dinner.reduction_available(dinner_time + 1ms) == 0
 }
 
+test "no reduction is available before the latest count, as a backdated one is refused" {
+  expect booked_dinner().reduction_available(dinner_time - 400h - 2s) == 0
+  expect booked_dinner().reduction_available(dinner_time - 400h) == 100
+}
+
 test "a revision is issued only when the numbers change" {
   var dinner = booked_dinner()
   dinner.acknowledge(dinner_time - 399h, "kitchen", 1)
