@@ -110,6 +110,25 @@ test "no reduction is available before the latest count, as a backdated one is r
   expect booked_dinner().reduction_available(dinner_time - 400h) == 100
 }
 
+// These reach from before the first cutoff until after the start.
+type Lead = Int where -24 <= it <= 400
+
+test "at any time, the reduction shown is what canceling then would get" (
+  counts: List<(Lead, u8)>,
+  asked_at: Lead,
+) {
+  var dinner = booked_dinner()
+  for i, (lead, guests) in counts {
+    dinner.submit(dinner_time - 1h * lead, "{i}", guests, Map()) catch _ { continue }
+  }
+
+  at = dinner_time - 1h * asked_at
+  shown = dinner.reduction_available(at)
+  before = dinner.numbers().guarantee
+  dinner.submit(at, "cancel", 0, Map()) catch _ {}
+  expect before - dinner.numbers().guarantee == shown
+}
+
 test "a revision is issued only when the numbers change" {
   var dinner = booked_dinner()
   dinner.acknowledge(dinner_time - 399h, "kitchen", 1)
