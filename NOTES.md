@@ -34,6 +34,7 @@ SPEC.md doesn't settle these. Each has the answer that the program gives today.
   allowance in that period, and one that comes late needs the kitchen's consent.
 - A count or an answer that's dated before its function's latest one is refused, since it would
   rewrite revisions that departments may have acknowledged. Ties go in the log's order.
+- A `Function` shows no reduction as available at a time when it would refuse a count.
 - A revision bears the time of the count or the acceptance that made it. An acknowledgment that's
   dated before then is refused.
 - The whole log decides which entries are refused, whatever time the report is for.

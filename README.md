@@ -120,5 +120,4 @@ writing the report and the exit codes are only tested, and no proof rules out a 
 of random logs, under random terms, functions, menus and departments, are compared with a plain
 model. The built command is run on 200,000 counts.
 
-Ranges and the order of cutoffs are checked at run time. So is that code which uses a `Function`
-directly doesn't ask about a time before its latest count or answer.
+Ranges and the order of cutoffs are checked at run time.

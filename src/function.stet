@@ -87,11 +87,16 @@ pub fn Function.numbers(self) -> Numbers {
   Numbers(@agreed, @guarantee.guests, @terms)
 }
 
-// Returns how far a count that's sent at this time could lower the guarantee.
+// Returns how far a count that's sent at this time could lower the guarantee. That's 0 after the
+// start or before the latest count or answer, when a count would be refused.
 pub fn Function.reduction_available(self, at: Moment) -> Guests {
-  require at >= (@latest else at)
+  spec available = @guarantee.reduction_available(@terms.cutoff_at(@starts - at))
 
-  if @has_started(at) { 0 } else { @guarantee.reduction_available(@period(at)) }
+  claim never panics
+  claim result == if rules.is_in_time(self, at) { available } else { 0 }
+
+  @check_time(at) catch _ { return 0 }
+  @guarantee.reduction_available(@period(at))
 }
 
 fn Function.check_time(self, at: Moment) {

@@ -47,8 +47,8 @@ spec fn Backlog.describes(self, state: Function) -> Bool {
     and every i, number in @revision_numbers { number == seen + i + 1 }
 }
 
-pub fn Status.new(name: Str, state: Function, departments: [Text], at: Moment) -> Status {
-  require at >= (state.latest else at)
+internal fn Status.new(name: Str, state: Function, departments: [Text], at: Moment) -> Status {
+  proved require at >= (state.latest else at)
   claim result.name == name and result.describes(state, departments, at)
   claim result.numbers == state.numbers()
   claim result.reduction_available == state.reduction_available(at)
