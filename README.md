@@ -109,11 +109,11 @@ These are proved of `replay`, for any plan, log and time:
 - A revision is on a department's list unless the log has that department's acknowledgment of it, or
   of a later one, by that time. No late revision gives the kitchen more to cook unless the log has an
   acceptance for that function at that revision's time. See [src/harms.stet](src/harms.stet).
-- Every entry that the rules refuse is picked out to be reported, and no other.
+- Every entry that the rules refuse is picked out by its index to be reported, and no other.
 - It never panics, though it could run out of memory.
 
-The proofs of `replay` are for the closure that the command passes, which carries on after a refusal.
-Stopping at one is only tested, as is that the closure is given the right index and reason.
+All of that work is done before your closure is called, so those proofs don't depend on it. The
+reason for a refusal, and passing each refusal to the closure, are only tested.
 
 The proofs begin at the plan and the log, and end at the statuses. Reading the JSON and the options,
 writing the report and the exit codes are only tested, and no proof rules out a panic there. Replays

@@ -55,5 +55,10 @@ pub fn replay<E>(
   as_of: Moment,
   on_refusal: fn(Size, Refusal) fails E,
 ) -> List<Status> fails E {
-  event.replay(plan, log, as_of, on_refusal)
+  claim never panics
+  claim if succeeds { identical(result, event.replay(plan, log, as_of).statuses) }
+
+  outcome = event.replay(plan, log, as_of)
+  for index, reason in outcome.refused { on_refusal(index, reason) }
+  outcome.statuses
 }

@@ -26,50 +26,42 @@ pub data Acknowledgment { department: Text, revision: Int }
 
 type Event { departments: Set<Text>, functions: Map<Text, Function> }
 
-// Returns how each function stood at `as_of`, in the plan's order.
-//
-// `on_refusal` is given the index of each entry that can't be recorded, even one that's later than
-// `as_of`. It can fail to stop the replay, or return to carry on without that entry.
-pub fn replay<E>(
-  plan: Plan,
-  log: [Entry],
-  as_of: Moment,
-  on_refusal: fn(Size, Refusal) fails E,
-) -> List<Status> {
+pub data Outcome {
+  statuses: List<Status>,       // In the plan's order.
+  refused: Map<Size, Refusal>,  // By the entry's index, in the log's order.
+}
+
+// Returns how each function stood at `as_of`, and the entries that were left out as refused.
+pub fn replay(plan: Plan, log: [Entry], as_of: Moment) -> Outcome {
   spec start = Event(plan)
 
   claim never panics
-  claim if succeeds { result.map(each => each.name) == plan.functions.keys() }
-  claim if succeeds {
-    every each in result {
-      start.after_log_until(log, as_of).functions.get(each.name) is some(state)
-        and each.describes(state, plan.departments.keys(), as_of)
-    }
+  claim result.statuses.map(each => each.name) == plan.functions.keys()
+  claim every each in result.statuses {
+    start.after_log_until(log, as_of).functions.get(each.name) is some(state)
+      and each.describes(state, plan.departments.keys(), as_of)
   }
 
-  claim if succeeds {
-    every each in result { harms.is_harmless(each, plan.terms, log, as_of) }
-  }
+  claim every each in result.statuses { harms.is_harmless(each, plan.terms, log, as_of) }
 
-  // The caller hears of every entry that's left out, and of no other.
-  claim before refuse(index) { start.refuses(log, index) }
-  claim if succeeds {
-    every index in 0..log.size { not start.refuses(log, index) or refuse(index) called }
-  }
+  // It lists every entry that's left out, and no other.
+  claim every index: Size { result.refused.has(index) == start.refuses(log, index) }
 
   // The whole log decides what's refused, so that an entry's fate doesn't depend on `as_of`.
-  var whole = Event(plan), so_far = Event(plan)
+  var whole = Event(plan), so_far = Event(plan), refused = Map<Size, Refusal>()
   for index, entry in log {
     invariant whole.follows(plan), so_far.follows(plan)
     invariant so_far.is_view_of(whole, as_of)
     invariant identical(whole, start.after_log(log[..index]))
     invariant identical(so_far, start.after_log_until(log[..index], as_of))
-    invariant every done in 0..index { not start.refuses(log, done) or refuse(done) called }
+    invariant every done: Size {
+      refused.has(done) == (done < index and start.refuses(log, done))
+    }
 
     spec whole_before = whole
     spec so_far_before = so_far
     whole.record(entry) catch reason {
-      refuse(index, reason, on_refusal)
+      refused[index] = reason
       continue
     }
 
@@ -100,12 +92,7 @@ pub fn replay<E>(
     status_is_harmless(each, so_far.functions[each.name], plan.departments.keys(), log, as_of)
   }
 
-  statuses
-}
-
-// Claims can't name a closure's calls, so they name this function's.
-fn refuse<E>(index: Size, reason: Refusal, on_refusal: fn(Size, Refusal) fails E) {
-  on_refusal(index, reason)
+  Outcome { statuses, refused }
 }
 
 spec fn Event.follows(self, plan: Plan) -> Bool {

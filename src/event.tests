@@ -1,3 +1,4 @@
+import banquet
 import random
 import ./head_count { Choice }
 import ./model { Model, Order, Waiting }
@@ -21,7 +22,7 @@ fn before_dinner(lead: Duration, name: Str, take action: Action) -> Entry {
 fn count_of(id: Str, guests: Guests) -> Action { :count(Count { id, guests }) }
 
 fn replay_strictly(log: [Entry], as_of: Moment) -> List<Status> {
-  replay(wedding(), log, as_of, (_, reason) => fail reason)
+  banquet.replay(wedding(), log, as_of, (_, reason) => fail reason)
 }
 
 test "each function's cutoffs count back from its own start" {
@@ -66,8 +67,24 @@ test "a backdated count is refused, whatever time is asked about" {
   ]
 
   var refused = List<Size>()
-  statuses = replay(wedding(), log, dinner_time - 200h, (index, _) => refused.push(index))
+  statuses = banquet.replay(wedding(), log, dinner_time - 200h, (index, _) => refused.push(index))
   expect refused == [1] and statuses[0].numbers.guarantee == 0
+}
+
+test "a caller that fails at a refusal hears of no later one" {
+  log = [
+    before_dinner(400h, "dinner", count_of("a", 100)),
+    before_dinner(300h, "dinner", count_of("a", 90)),
+    before_dinner(200h, "lunch", count_of("b", 90)),
+  ]
+
+  var heard = List<Size>()
+  expect banquet.replay(wedding(), log, dinner_time, (index, reason) => {
+    heard.push(index)
+    fail reason
+  }) fails :repeated_id("a")
+
+  expect heard == [1]
 }
 
 fn order_of(guests: Guests, choices: [Choice]) -> Order {
@@ -108,7 +125,7 @@ fn expect_agreement(plan: Plan, log: [Entry], times: [Moment]) {
   expected_refusals = List.filled_by(log.size, i => i).filter(i => not objections[i].is_empty())
   for as_of in times {
     var refusals = List<Int>()
-    statuses = replay(plan, log, as_of, (index, reason) => {
+    statuses = banquet.replay(plan, log, as_of, (index, reason) => {
       expect objections[index].has(reason)
       refusals.push(index)
     })
