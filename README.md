@@ -95,14 +95,16 @@ These are proved of each function, for any counts, answers and acknowledgments.
   than the guarantee.
 - An entry issues one revision if it changes the numbers, and otherwise none. That revision holds the
   new numbers, bears the entry's time, and is never rewritten.
-- Only a department's own acknowledgment takes a revision off its list. It's taken just when the
-  revision that it names had been issued by its time.
+- Only a department's own acknowledgment takes a revision off its list. It's taken just when an
+  earlier entry issued the revision that it names, and did so by its time.
+- A `Function` shows no reduction as available at a time when it would refuse any count.
 - An entry that's refused changes nothing, and no entry changes another function.
 
 These are proved of `replay`, for any plan, log and time:
 
 - Each function starts with no count, and with the plan's start, menu and terms. Each entry reaches
-  its function as the action that it is, with its own time and details.
+  its function as the action that it is, with its own time and details, unless it names a function
+  or a department that isn't in the plan.
 - There's a status for each function, in the plan's order. It shows the numbers, the reduction
   available, the waiting or lapsed request, the revisions and each department's list, after just the
   entries that are dated by that time and aren't refused.
@@ -118,6 +120,7 @@ reason for a refusal, and passing each refusal to the closure, are only tested.
 The proofs begin at the plan and the log, and end at the statuses. Reading the JSON and the options,
 writing the report and the exit codes are only tested, and no proof rules out a panic there. Replays
 of random logs, under random terms, functions, menus and departments, are compared with a plain
-model. The built command is run on 200,000 counts.
+model. The built command is run on 200,000 counts, and the example above from another project.
 
-Ranges and the order of cutoffs are checked at run time.
+Ranges and the order of cutoffs are checked at run time. Every proof takes the entries' dates on
+trust, so a backdated count can get around a cutoff or the kitchen's consent (see NOTES.md).
