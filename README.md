@@ -46,6 +46,10 @@ The `log` lists what happened, in the order it was received. Each entry has one 
 
 Only acknowledgments are taken once a function has started.
 
+The hotel dates each entry when it receives it, and those dates are trusted. A mistyped date or
+number is put right by correcting that entry in the log. A second count wouldn't undo it, since every
+fall uses allowance, even one that undoes a rise.
+
 ## The library
 
 Add it to your project with `stet add DIR hotel/banquet`, where DIR is this folder, and start at
