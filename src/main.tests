@@ -84,3 +84,69 @@ test "a reader that goes away ends the tool with 141" with scenarios {
     expect process.wait_for_exit(1m) == 141
   })
 }
+
+// The rest follow one dinner, whose guarantee can fall by 5% in its last week. For its last three
+// days, from June 9 at 18:00, an increase needs consent.
+const friday = "--at 2027-06-11T12:00:00Z"
+
+fn dinner_file(menu: Str, log: [Text]) -> Text {
+  terms = `{"cutoffs": [{"hours_before": 168, "allowance_percent": 5}], "consent_hours_before": 72}`
+  functions = `{"Dinner": {"starts": "2027-06-12T18:00:00Z", "menu": ` + menu + "}}"
+  plan = `{"terms": ` + terms + `, "departments": ["kitchen"], "functions": ` + functions + "}"
+  `{"plan": ` + plan + `, "log": [` + log.join(", ") + "]}"
+}
+
+fn entry(day_and_hour: Str, action: Str) -> Text {
+  `{"at": "2027-` + day_and_hour + `:00:00Z", "function": "Dinner", "action": {` + action + "}}"
+}
+
+fn beef_and_fish(later: [Text]) -> Text {
+  booking = `"count": {"id": "a", "guests": 200, "meals": {"beef": 120, "fish": 80}}`
+  dinner_file(`["beef", "fish"]`, [entry("05-01T10", booking)] + later)
+}
+
+test "a late count that leaves out the meals keeps them" with scenarios {
+  input = beef_and_fish([entry("06-10T10", `"count": {"id": "b", "guests": 205}`)])
+  with_tool(() => {
+    run = run_command(friday, input: input)
+    expect run.exit_code == 0 and run.stdout == """
+      As of 2027-06-11T12:00:00Z
+
+      Dinner, starting 2027-06-12T18:00:00Z
+        Guaranteed: 200 (200 expected)
+        Cook for: 200 (120 beef, 80 fish, 0 unassigned)
+        Reduction available: 10
+        Awaiting consent: guarantee 200 to 205 (count b, sent 2027-06-10T10:00:00Z)
+        Unacknowledged: kitchen (revision 1)
+          Revision                Issued  Expected  Guaranteed  Cook for  beef  fish
+                 1  2027-05-01T10:00:00Z       200         200       200   120    80
+
+      """
+  })
+}
+
+test "repeated choices can't outnumber the guests, and empty meals clear them" with scenarios {
+  input = beef_and_fish([
+    entry("06-06T10", `"count": {"id": "b", "guests": 195}`),
+    entry("06-07T10", `"count": {"id": "c", "guests": 195, "meals": {}}`),
+  ])
+
+  with_tool(() => {
+    run = run_command(friday, input: input)
+    expect run.stderr == "banquet: log[1] was refused: there are more meal choices than guests\n"
+    expect run.exit_code == 1 and run.stdout == """
+      As of 2027-06-11T12:00:00Z
+
+      Dinner, starting 2027-06-12T18:00:00Z
+        Guaranteed: 195 (195 expected)
+        Cook for: 195 (0 beef, 0 fish, 195 unassigned)
+        Reduction available: 5
+        Awaiting consent: nothing
+        Unacknowledged: kitchen (revisions 1 to 2)
+          Revision                Issued  Expected  Guaranteed  Cook for  beef  fish
+                 1  2027-05-01T10:00:00Z       200         200       200   120    80
+                 2  2027-06-07T10:00:00Z       195         195       195     0     0
+
+      """
+  })
+}
