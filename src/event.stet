@@ -1,4 +1,5 @@
 // Replays the log of an event that has several functions.
+import json { Json }
 import ./function { Function }
 import ./harms
 import ./refusal { Refusal }
@@ -20,7 +21,10 @@ pub type Action =
   | acknowledge(Acknowledgment)
 
 // The client's whole count, and not a difference from their last one.
-pub data Count { id: Text, guests: Guests, meals: Map<Text, Guests> = Map() }
+pub data Count { id: Text, guests: Guests, meals: Map<Text, Guests>? = none }
+
+// A null could mean either to keep the choices or to clear them, so it's refused.
+pub Count is Json { null_is_none = false }
 
 pub data Acknowledgment { department: Text, revision: Int }
 

@@ -107,19 +107,29 @@ fn Function.check_time(self, at: Moment) {
 }
 
 // Records the client's whole count, which replaces their last one and any request that's waiting.
-pub fn Function.submit(edit self, at: Moment, id: Str, guests: Guests, meals: Map<Text, Guests>)
-    fails Refusal {
+pub fn Function.submit(
+  edit self,
+  at: Moment,
+  id: Str,
+  guests: Guests,
+  meals: Map<Text, Guests>? = none,
+) fails Refusal {
   claim if fails { identical(self, old self) }
   claim if succeeds { rules.is_dated(old self, self, at) }
   claim succeeds == rules.can_count(old self, at, id, guests, meals)
 
   claim if succeeds {
-    rules.took_count(old self, self, at, id, HeadCount(@menu, guests, meals))
+    rules.took_count(old self, self, at, id, HeadCount(@menu, guests, meals else Map()))
+  }
+
+  // A count that leaves out the meals never changes what the client has chosen.
+  claim if meals is none {
+    (@request?.count else @agreed).choices == (old (@request?.count else @agreed)).choices
   }
 
   // Whatever else a count asks for, it never costs the client an agreed meal that they still want.
   claim every i, choice in @agreed.choices {
-    choice.guests >= min(meals.get(choice.meal) else 0, (old @agreed).choices[i].guests)
+    choice.guests >= min(meals?.get(choice.meal) else 0, (old @agreed).choices[i].guests)
   }
 
   // The client gets all of the reduction that was shown as available, and no more.
@@ -133,15 +143,16 @@ pub fn Function.submit(edit self, at: Moment, id: Str, guests: Guests, meals: Ma
   // No count is lost: it's agreed in full, or it's late and waits for the kitchen.
   claim if succeeds {
     match @request {
-      none => @agreed == HeadCount(@menu, guests, meals)
-      some(request) =>
-        @is_late(at) and request.id == id and request.count == HeadCount(@menu, guests, meals)
+      none => @agreed == HeadCount(@menu, guests, meals else Map())
+      some(request) => @is_late(at)
+        and request.id == id
+        and request.count == HeadCount(@menu, guests, meals else Map())
     }
   }
 
   if @count_ids.has(id) { fail Refusal.repeated_id(id) }
   @check_time(at)
-  asked = HeadCount(@menu, guests, meals)
+  asked = HeadCount(@menu, guests, meals else Map())
 
   granted = if @is_late(at) { asked.capped(@guarantee.guests, @agreed.choices) } else { asked }
   @settle(at, granted, wanted_guarantee: granted.guests)

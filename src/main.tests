@@ -52,13 +52,14 @@ test "a refused entry is reported, and the rest are replayed" with scenarios {
   })
 }
 
-table Mistake       | right: Str        | wrong: Str       | message: Str {
-  misspelled        | `"meals"`         | `"meal"`         | "meal isn't allowed here"
-  negative          | ": 200"           | ": -1"           | "must be at least 0"
-  loosening         | ": 5\}"           | ": 15\}"         | "allow no more than it"
-  over_100_percent  | "2.5"             | "101"            | "must be 0 to 100"
-  repeated_meal     | `"fish", "vegan"` | `"fish", "fish"` | "appears twice"
-  repeated_function | `"Brunch":`       | `"Dinner":`      | "appears twice"
+table Mistake       | right: Str        | wrong: Str                    | message: Str {
+  misspelled        | `"meals"`         | `"meal"`                      | "meal isn't allowed here"
+  null_meals        | `"guests": 80`    | `"guests": 80, "meals": null` | "is null"
+  negative          | ": 200"           | ": -1"                        | "must be at least 0"
+  loosening         | ": 5\}"           | ": 15\}"                      | "allow no more than it"
+  over_100_percent  | "2.5"             | "101"                         | "must be 0 to 100"
+  repeated_meal     | `"fish", "vegan"` | `"fish", "fish"`              | "appears twice"
+  repeated_function | `"Brunch":`       | `"Dinner":`                   | "appears twice"
 }
 
 test "invalid input gives no report" with scenarios {

@@ -36,9 +36,7 @@ pub fn objections(plan: Plan, log: [Entry]) -> List<List<Refusal>> {
 pub fn Model.starts(self) -> Moment { @plan.functions[@name].starts }
 pub fn Model.guarantee(self) -> Int { @versions.last()?.guarantee else 0 }
 
-pub fn Model.order(self) -> Order {
-  @versions.last()?.order else @order_for(Count { id: "", guests: 0 })
-}
+pub fn Model.order(self) -> Order { @versions.last()?.order else @order_for(0, Map()) }
 
 pub fn Model.prepare(self, guarantee: Int) -> Int {
   (guarantee * (10_000 + @plan.terms.overset_percent.units) + 9999) / 10_000
@@ -71,7 +69,7 @@ pub fn Model.unacknowledged(self, department: Str) -> List<Int> {
 pub fn Model.apply(edit self, entry: Entry) {
   match entry.action {
     :count(count) => {
-      asked = @order_for(count)
+      asked = @order_for(count.guests, @meals_of(count))
       var order = copy asked
       if entry.at > @deadline(@plan.terms.consent_hours_before) {
         order.guests = min(order.guests, @guarantee())
@@ -103,8 +101,9 @@ fn Model.objections_to(self, entry: Entry) -> List<Refusal> {
         reasons.push(:repeated_id(count.id))
       }
 
-      if count.meals.values().sum() > count.guests { reasons.push(:more_choices_than_guests) }
-      for meal, _ in count.meals {
+      meals = @meals_of(count)
+      if meals.values().sum() > count.guests { reasons.push(:more_choices_than_guests) }
+      for meal, _ in meals {
         if not @plan.functions[@name].menu.has(meal) { reasons.push(:unknown_meal(meal)) }
       }
     }
@@ -128,9 +127,13 @@ fn Model.objections_to(self, entry: Entry) -> List<Refusal> {
 
 fn Model.deadline(self, hours_before: Int) -> Moment { @starts() - 1h * hours_before }
 
-fn Model.order_for(self, count: Count) -> Order {
-  meals = @plan.functions[@name].menu.map(meal => (meal, Int(count.meals.get(meal) else 0)))
-  Order { guests: count.guests, meals }
+fn Model.meals_of(self, count: Count) -> Map<Text, Int> {
+  if count.meals is some(given) { return Map.of_pairs(given.map((meal, n) => (meal, Int(n)))) }
+  Map.of_pairs(if @waiting is some(request) { request.order.meals } else { @order().meals })
+}
+
+fn Model.order_for(self, guests: Int, meals: Map<Text, Int>) -> Order {
+  Order { guests, meals: @plan.functions[@name].menu.map(meal => (meal, meals.get(meal) else 0)) }
 }
 
 fn Model.bind(edit self, at: Moment, guarantee: Int, order: Order) {

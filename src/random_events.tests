@@ -82,6 +82,8 @@ fn entries_for(edit rng: Rng, planned: Plan, name: Str, target: FunctionPlan) ->
 // Most counts are near `size`, so that several falls share an allowance, and some are far from it.
 fn random_count(edit rng: Rng, id: Str, menu: Set<Text>, size: Int) -> Count {
   guests = if rng.below(6) > 0 { size * (90 + rng.below(25)) / 100 } else { rng.below(size * 4) }
+  if rng.below(5) == 0 { return Count { id, guests } }
+
   var meals = Map<Text, Guests>()
   for meal in menu.keys().reversed() {
     if rng.below(10) > 0 {
@@ -111,6 +113,7 @@ test "random logs have plenty of each action that's taken" {
   }
 
   expect taken.count(action => action is :count(_)) >= 400
+  expect taken.count(action => action is :count(count) and count.meals is none) >= 50
   expect taken.count(action => action is :accept(_)) >= 20
   expect taken.count(action => action is :decline(_)) >= 10
   expect taken.count(action => action is :acknowledge(_)) >= 100

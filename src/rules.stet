@@ -18,7 +18,7 @@ pub spec fn took(before: Function, after: Function, entry: Entry) -> Bool {
   is_revised = is_dated(before, after, entry.at) and only_issued(before, after)
   has_same_plan(before, after) and spent_allowance(before, after) and match entry.action {
     :count(count) => is_revised
-      and HeadCount(before.menu, count.guests, count.meals) returns asked
+      and HeadCount(before.menu, count.guests, count.meals else Map()) returns asked
       and took_count(before, after, entry.at, count.id, asked)
     :accept(_) => is_revised and took_acceptance(before, after)
     :decline(_) => is_revised and took_decline(before, after)
@@ -44,11 +44,11 @@ pub spec fn can_count(
   at: Moment,
   id: Str,
   guests: Guests,
-  meals: Map<Text, Guests>,
+  meals: Map<Text, Guests>?,
 ) -> Bool {
   is_in_time(state, at)
     and not state.count_ids.has(id)
-    and is_valid_count(state.menu, guests, meals)
+    and is_valid_count(state.menu, guests, meals else Map())
 }
 
 // Whether the count would raise the guarantee, or ask for more of some meal.
