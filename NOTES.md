@@ -12,6 +12,7 @@ None.
 5. The kitchen never cooks for fewer guests than the client pays for.
 6. Every change to the numbers stays on a department's list until that department acknowledges it.
 7. An entry that's refused changes nothing.
+8. A count that leaves out `meals` never changes what the client has chosen.
 
 ## Other rules
 - A count takes effect when it's dated, and the date is trusted. So one that's dated before the
@@ -27,6 +28,7 @@ None.
 - The kitchen cooks for the guarantee, even if fewer guests are expected, plus the overset, which is
   rounded up.
 - An entry dated exactly at a cutoff, or at the function's start, is still in time.
+- `"meals": null` is invalid input, since it could mean either to keep the choices or to clear them.
 - A function with no count has a guarantee of 0. So a first count that comes after a cutoff has no
   allowance in that period, and one that comes late needs the kitchen's consent.
 - A count or an answer that's dated before its function's latest one is refused, since it would

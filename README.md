@@ -40,9 +40,13 @@ The `log` lists what happened, in the order it was received. Each entry has one 
 
 | Action | Meaning |
 |-|-|
-| `count` | The client's whole count, with an `id` that's new to the function. A meal that's left out is 0. It replaces any request that's waiting. |
+| `count` | The client's whole count, with an `id` that's new to the function. It replaces any request that's waiting. |
 | `accept`, `decline` | The kitchen's answer to the count with that id. A request lapses if the function starts first. |
 | `acknowledge` | A department has seen that revision, which covers the earlier ones. Each change to a function's numbers is a revision, counting from 1. Accepting a request doesn't acknowledge it. |
+
+A count that leaves out `meals` repeats the choices of the request that's waiting, or the agreed
+choices if none is. Like any count, it's refused if they outnumber its guests. When `meals` is given,
+a meal that's left out of it is 0, so `"meals": {}` clears the choices.
 
 Only acknowledgments are taken once a function has started.
 
@@ -54,7 +58,8 @@ fall uses allowance, even one that undoes a rise.
 
 Add it to your project with `stet add DIR hotel/banquet`, where DIR is this folder, and start at
 `replay` in [banquet.stet](banquet.stet). To follow one function as its entries arrive, use
-[`Function`](src/function.stet). Neither reads the clock or any file.
+[`Function`](src/function.stet). Neither reads the clock or any file. A `Count` and a call of
+`Function.submit` can both leave out `meals`.
 
 ```stet
 import hotel/banquet { Count, Cutoff, Entry, FunctionPlan, Plan, Terms }
@@ -90,6 +95,8 @@ These are proved of each function, for any counts, answers and acknowledgments.
 - The falls of the guarantee in one period never add up to more than that period's allowance.
 - A valid count that's in time is always taken, and gets all of the reduction that was available. It
   never raises the guarantee above the number that it asks for.
+- A count that leaves out `meals` never changes what the client has chosen: the choices of the
+  request that's waiting, or the agreed ones if none is.
 - Once consent is needed, only an acceptance raises the guarantee, the number to cook for or the
   count of any chosen meal. It has to name the request that's waiting, and grants just that one.
 - A count waits just when it's late and would raise the guarantee or a meal. Meanwhile each meal

@@ -20,7 +20,8 @@ pub type Action =
   | decline(count_id: Text)
   | acknowledge(Acknowledgment)
 
-// The client's whole count, and not a difference from their last one.
+// The client's whole count, and not a difference from their last one. If it leaves out the meals,
+// it repeats their choices.
 pub data Count { id: Text, guests: Guests, meals: Map<Text, Guests>? = none }
 
 // A null could mean either to keep the choices or to clear them, so it's refused.

@@ -107,6 +107,8 @@ fn Function.check_time(self, at: Moment) {
 }
 
 // Records the client's whole count, which replaces their last one and any request that's waiting.
+// With no `meals`, it repeats that request's choices, or else the agreed ones. A meal that's left
+// out of `meals` is 0.
 pub fn Function.submit(
   edit self,
   at: Moment,
@@ -119,7 +121,7 @@ pub fn Function.submit(
   claim succeeds == rules.can_count(old self, at, id, guests, meals)
 
   claim if succeeds {
-    rules.took_count(old self, self, at, id, HeadCount(@menu, guests, meals else Map()))
+    rules.took_count(old self, self, at, id, rules.asked_count(old self, guests, meals))
   }
 
   // A count that leaves out the meals never changes what the client has chosen.
@@ -129,7 +131,12 @@ pub fn Function.submit(
 
   // Whatever else a count asks for, it never costs the client an agreed meal that they still want.
   claim every i, choice in @agreed.choices {
-    choice.guests >= min(meals?.get(choice.meal) else 0, (old @agreed).choices[i].guests)
+    wanted = match meals {
+      some(given) => given.get(choice.meal) else 0
+      none => (old (@request?.count else @agreed)).choices[i].guests
+    }
+
+    choice.guests >= min(wanted, (old @agreed).choices[i].guests)
   }
 
   // The client gets all of the reduction that was shown as available, and no more.
@@ -143,16 +150,19 @@ pub fn Function.submit(
   // No count is lost: it's agreed in full, or it's late and waits for the kitchen.
   claim if succeeds {
     match @request {
-      none => @agreed == HeadCount(@menu, guests, meals else Map())
+      none => @agreed == rules.asked_count(old self, guests, meals)
       some(request) => @is_late(at)
         and request.id == id
-        and request.count == HeadCount(@menu, guests, meals else Map())
+        and request.count == rules.asked_count(old self, guests, meals)
     }
   }
 
   if @count_ids.has(id) { fail Refusal.repeated_id(id) }
   @check_time(at)
-  asked = HeadCount(@menu, guests, meals else Map())
+  asked = match meals {
+    some(given) => HeadCount(@menu, guests, given)
+    none => (@request?.count else @agreed).with_guests(guests)
+  }
 
   granted = if @is_late(at) { asked.capped(@guarantee.guests, @agreed.choices) } else { asked }
   @settle(at, granted, wanted_guarantee: granted.guests)

@@ -65,6 +65,21 @@ test "a late count's reductions apply while its increases wait" {
   expect dinner.agreed == diners(97, beef: 50, fish: 37) and dinner.numbers().guarantee == 97
 }
 
+test "a count with no meals repeats the waiting choices, or else the agreed ones" {
+  var dinner = booked_dinner()
+  dinner.submit(dinner_time - 300h, "early", 104)
+  expect dinner.agreed == diners(104, beef: 60, fish: 30)
+
+  dinner.submit(dinner_time - 24h, "more fish", 110, meals(60, 45))
+  expect dinner.submit(dinner_time - 23h, "too few", 104) fails :more_choices_than_guests
+  dinner.submit(dinner_time - 23h, "just enough", 105)
+  expect dinner.request?.count == diners(105, beef: 60, fish: 45)
+
+  dinner.decline(dinner_time - 22h, "just enough")
+  dinner.submit(dinner_time - 21h, "fewer", 90)
+  expect dinner.agreed == diners(90, beef: 60, fish: 30) and dinner.request is none
+}
+
 test "a late increase of any size leaves the agreed meals alone" {
   guests = each(101, 201, 10_000, 1 << 56)
   var dinner = booked_dinner()

@@ -43,6 +43,15 @@ internal fn HeadCount.new(menu: [Text], guests: Guests, chosen: Map<Text, Guests
   HeadCount { guests, choices }
 }
 
+// Returns the same choices for another number of guests.
+internal fn HeadCount.with_guests(self, guests: Guests) -> HeadCount {
+  claim succeeds == (@choices.sum(choice => choice.guests) <= guests)
+  claim if succeeds { result.guests == guests and result.choices == @choices }
+
+  if @choices.sum(choice => choice.guests) > guests { fail Refusal.more_choices_than_guests }
+  HeadCount { guests, choices: @choices }
+}
+
 // Cuts this count down to at most `guests` in all, and at most `limits` of each meal.
 internal fn HeadCount.capped(self, guests: Guests, limits: [Choice]) -> HeadCount {
   proved require limits.size == @choices.size

@@ -3,6 +3,7 @@
 import ./event { Entry }
 import ./function { Function, Request }
 import ./head_count { HeadCount, is_valid_count }
+import ./refusal { Refusal }
 import ./terms { Guests }
 
 pub spec fn can_take(state: Function, entry: Entry) -> Bool {
@@ -18,7 +19,7 @@ pub spec fn took(before: Function, after: Function, entry: Entry) -> Bool {
   is_revised = is_dated(before, after, entry.at) and only_issued(before, after)
   has_same_plan(before, after) and spent_allowance(before, after) and match entry.action {
     :count(count) => is_revised
-      and HeadCount(before.menu, count.guests, count.meals else Map()) returns asked
+      and asked_count(before, count.guests, count.meals) returns asked
       and took_count(before, after, entry.at, count.id, asked)
     :accept(_) => is_revised and took_acceptance(before, after)
     :decline(_) => is_revised and took_decline(before, after)
@@ -46,9 +47,23 @@ pub spec fn can_count(
   guests: Guests,
   meals: Map<Text, Guests>?,
 ) -> Bool {
-  is_in_time(state, at)
-    and not state.count_ids.has(id)
-    and is_valid_count(state.menu, guests, meals else Map())
+  is_in_time(state, at) and not state.count_ids.has(id) and match meals {
+    some(given) => is_valid_count(state.menu, guests, given)
+    none => standing_count(state).choices.sum(choice => choice.guests) <= guests
+  }
+}
+
+pub spec fn asked_count(state: Function, guests: Guests, meals: Map<Text, Guests>?) -> HeadCount
+    fails Refusal {
+  match meals {
+    some(given) => HeadCount(state.menu, guests, given)
+    none => standing_count(state).with_guests(guests)
+  }
+}
+
+// The count whose choices are repeated by one that leaves out the meals.
+spec fn standing_count(state: Function) -> HeadCount {
+  if state.request is some(request) { request.count } else { state.agreed }
 }
 
 // Whether the count would raise the guarantee, or ask for more of some meal.
