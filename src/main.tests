@@ -106,24 +106,33 @@ fn beef_and_fish(later: [Text]) -> Text {
   dinner_file(`["beef", "fish"]`, [entry("05-01T10", booking)] + later)
 }
 
+// Returns the report on a log in which nothing is refused.
+fn report_for(input: Str, args: Str = friday) -> Text {
+  var output = ""
+  with_tool(() => {
+    run = run_command(args, input: input)
+    expect run.exit_code == 0 and run.stderr == ""
+    output = run.stdout
+  })
+
+  output
+}
+
 test "a late count that leaves out the meals keeps them" with scenarios {
   input = beef_and_fish([entry("06-10T10", `"count": {"id": "b", "guests": 205}`)])
-  with_tool(() => {
-    run = run_command(friday, input: input)
-    expect run.exit_code == 0 and run.stdout == """
-      As of 2027-06-11T12:00:00Z
+  expect report_for(input) == """
+    As of 2027-06-11T12:00:00Z
 
-      Dinner, starting 2027-06-12T18:00:00Z
-        Guaranteed: 200 (200 expected)
-        Cook for: 200 (120 beef, 80 fish, 0 unassigned)
-        Reduction available: 10
-        Awaiting consent: guarantee 200 to 205 (count b, sent 2027-06-10T10:00:00Z)
-        Unacknowledged: kitchen (revision 1)
-          Revision                Issued  Expected  Guaranteed  Cook for  beef  fish
-                 1  2027-05-01T10:00:00Z       200         200       200   120    80
+    Dinner, starting 2027-06-12T18:00:00Z
+      Guaranteed: 200 (200 expected)
+      Cook for: 200 (120 beef, 80 fish, 0 unassigned)
+      Reduction available: 10
+      Awaiting consent: guarantee 200 to 205 (count b, sent 2027-06-10T10:00:00Z)
+      Unacknowledged: kitchen (revision 1)
+        Revision                Issued  Expected  Guaranteed  Cook for  beef  fish
+               1  2027-05-01T10:00:00Z       200         200       200   120    80
 
-      """
-  })
+    """
 }
 
 test "repeated choices can't outnumber the guests, and empty meals clear them" with scenarios {
@@ -150,4 +159,120 @@ test "repeated choices can't outnumber the guests, and empty meals clear them" w
 
       """
   })
+}
+
+const late_swap =
+  entry("06-10T10", `"count": {"id": "b", "guests": 200, "meals": {"beef": 80, "fish": 120}}`)
+
+test "a declined swap leaves the meals as they were" with scenarios {
+  input = beef_and_fish([late_swap, entry("06-10T11", `"decline": "b"`)])
+  expect report_for(input) == """
+    As of 2027-06-11T12:00:00Z
+
+    Dinner, starting 2027-06-12T18:00:00Z
+      Guaranteed: 200 (200 expected)
+      Cook for: 200 (120 beef, 80 fish, 0 unassigned)
+      Reduction available: 10
+      Awaiting consent: nothing
+      Unacknowledged: kitchen (revision 1)
+        Revision                Issued  Expected  Guaranteed  Cook for  beef  fish
+               1  2027-05-01T10:00:00Z       200         200       200   120    80
+
+    """
+}
+
+test "a count that needn't wait applies in full, in place of a swap" with scenarios {
+  input = beef_and_fish([
+    late_swap,
+    entry("06-10T11", `"count": {"id": "c", "guests": 200, "meals": {"beef": 110, "fish": 80}}`),
+  ])
+
+  expect report_for(input) == """
+    As of 2027-06-11T12:00:00Z
+
+    Dinner, starting 2027-06-12T18:00:00Z
+      Guaranteed: 200 (200 expected)
+      Cook for: 200 (110 beef, 80 fish, 10 unassigned)
+      Reduction available: 10
+      Awaiting consent: nothing
+      Unacknowledged: kitchen (revisions 1 to 2)
+        Revision                Issued  Expected  Guaranteed  Cook for  beef  fish
+               1  2027-05-01T10:00:00Z       200         200       200   120    80
+               2  2027-06-10T11:00:00Z       200         200       200   110    80
+
+    """
+}
+
+test "a lapsed request leaves the meal that it would have lowered" with scenarios {
+  input = beef_and_fish([
+    entry("06-10T10", `"count": {"id": "b", "guests": 210, "meals": {"beef": 110, "fish": 80}}`),
+  ])
+
+  expect report_for(input, "--at 2027-06-13T00:00:00Z") == """
+    As of 2027-06-13T00:00:00Z
+
+    Dinner, starting 2027-06-12T18:00:00Z
+      Guaranteed: 200 (200 expected)
+      Cook for: 200 (120 beef, 80 fish, 0 unassigned)
+      Reduction available: 0
+      Lapsed without consent: guarantee 200 to 210, beef 120 to 110 (count b, sent 2027-06-10T10:00:00Z)
+      Unacknowledged: kitchen (revision 1)
+        Revision                Issued  Expected  Guaranteed  Cook for  beef  fish
+               1  2027-05-01T10:00:00Z       200         200       200   120    80
+
+    """
+}
+
+// Twelve guests drop out late, and thirteen more want the vegan meal.
+fn fewer_and_more_vegan(later: [Text]) -> Text {
+  booked = `"guests": 200, "meals": {"beef": 100, "fish": 60, "vegan": 40}}`
+  revised = `"guests": 188, "meals": {"beef": 95, "fish": 40, "vegan": 53}}`
+  log: List<Text> = [
+    entry("05-01T10", `"count": {"id": "a", ` + booked),
+    entry("06-10T10", `"count": {"id": "b", ` + revised),
+  ]
+
+  dinner_file(`["beef", "fish", "vegan"]`, log + later)
+}
+
+test "just enough meals come off to fit the guests, in the menu's order" with scenarios {
+  input = fewer_and_more_vegan([])
+  expect report_for(input) == """
+    As of 2027-06-11T12:00:00Z
+
+    Dinner, starting 2027-06-12T18:00:00Z
+      Guaranteed: 190 (188 expected)
+      Cook for: 190 (95 beef, 53 fish, 40 vegan, 2 unassigned)
+      Reduction available: 0
+      Awaiting consent: fish 53 to 40, vegan 40 to 53 (count b, sent 2027-06-10T10:00:00Z)
+      Unacknowledged: kitchen (revisions 1 to 2)
+        Revision                Issued  Expected  Guaranteed  Cook for  beef  fish  vegan
+               1  2027-05-01T10:00:00Z       200         200       200   100    60     40
+               2  2027-06-10T10:00:00Z       188         190       190    95    53     40
+
+    """
+}
+
+test "accepting a count with no meals grants the choices that were waiting" with scenarios {
+  input = fewer_and_more_vegan([
+    entry("06-10T11", `"count": {"id": "c", "guests": 192}`),
+    entry("06-10T12", `"accept": "c"`),
+  ])
+
+  expect report_for(input) == """
+    As of 2027-06-11T12:00:00Z
+
+    Dinner, starting 2027-06-12T18:00:00Z
+      Guaranteed: 192 (192 expected)
+      Cook for: 192 (95 beef, 40 fish, 53 vegan, 4 unassigned)
+      Reduction available: 0
+      Awaiting consent: nothing
+      Unacknowledged: kitchen (revisions 1 to 4)
+        Revision                Issued  Expected  Guaranteed  Cook for  beef  fish  vegan
+               1  2027-05-01T10:00:00Z       200         200       200   100    60     40
+               2  2027-06-10T10:00:00Z       188         190       190    95    53     40
+               3  2027-06-10T11:00:00Z       190         190       190    95    53     40
+               4  2027-06-10T12:00:00Z       192         192       192    95    40     53
+
+    """
 }
