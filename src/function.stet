@@ -139,6 +139,12 @@ pub fn Function.submit(
     choice.guests >= min(wanted, (old @agreed).choices[i].guests)
   }
 
+  // A count that waits costs the client only the agreed meals that no longer fit the guests.
+  claim if succeeds and @request is not none {
+    @agreed.choices.sum(choice => choice.guests)
+      == min((old @agreed).choices.sum(choice => choice.guests), @agreed.guests)
+  }
+
   // The client gets all of the reduction that was shown as available, and no more.
   claim if succeeds and guests <= old @guarantee.guests {
     @guarantee.guests == max(guests, old @guarantee.guests - (old self).reduction_available(at))

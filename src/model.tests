@@ -70,12 +70,8 @@ pub fn Model.apply(edit self, entry: Entry) {
   match entry.action {
     :count(count) => {
       asked = @order_for(count.guests, @meals_of(count))
-      var order = copy asked
-      if entry.at > @deadline(@plan.terms.consent_hours_before) {
-        order.guests = min(order.guests, @guarantee())
-        for i, agreed in @order().meals { order.meals[i].1 = min(order.meals[i].1, agreed.1) }
-      }
-
+      is_late = entry.at > @deadline(@plan.terms.consent_hours_before)
+      order = if is_late { @granted_without_consent(asked) } else { asked }
       @bind(entry.at, max(order.guests, @guarantee() - @available(entry.at)), order)
       @waiting = if order == asked {
         none
@@ -91,6 +87,22 @@ pub fn Model.apply(edit self, entry: Entry) {
   }
 
   @taken.push(entry)
+}
+
+// Where the library takes meals off from the top of the menu, this makes every cut that's asked
+// for, and then gives back as many as fit from the bottom.
+fn Model.granted_without_consent(self, asked: Order) -> Order {
+  agreed = @order().meals
+  var order = Order { guests: min(asked.guests, @guarantee()), meals: asked.meals }
+  for i, meal in agreed { order.meals[i].1 = min(order.meals[i].1, meal.1) }
+  if order == asked { return order }
+
+  for i, meal in reverse agreed {
+    room = order.guests - order.meals.sum(each => each.1)
+    order.meals[i].1 = min(order.meals[i].1 + room, meal.1)
+  }
+
+  order
 }
 
 fn Model.objections_to(self, entry: Entry) -> List<Refusal> {
