@@ -13,6 +13,8 @@ None.
 6. Every change to the numbers stays on a department's list until that department acknowledges it.
 7. An entry that's refused changes nothing.
 8. A count that leaves out `meals` never changes what the client has chosen.
+9. While a count waits, or once it's declined or has lapsed, it has cost the client no agreed meal
+   beyond those that had to go to fit the guests expected.
 
 ## Other rules
 - A count takes effect when it's dated, and the date is trusted. So one that's dated before the
@@ -28,6 +30,8 @@ None.
 - The kitchen cooks for the guarantee, even if fewer guests are expected, plus the overset, which is
   rounded up.
 - An entry dated exactly at a cutoff, or at the function's start, is still in time.
+- Meals that came off to fit the guests expected don't come back if the request is declined or
+  replaced. Asking for them again is a late increase.
 - `"meals": null` is invalid input, since it could mean either to keep the choices or to clear them.
 - A function with no count has a guarantee of 0. So a first count that comes after a cutoff has no
   allowance in that period, and one that comes late needs the kitchen's consent.

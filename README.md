@@ -2,7 +2,7 @@
 
 A library, with a small command, that replays a client's changing head counts through a hotel's
 tightening cutoffs. For each function of an event, it gives the number guaranteed, the number to cook
-for, the reduction still available, the increase that awaits the kitchen's consent, and the
+for, the reduction still available, the change that awaits the kitchen's consent, and the
 revisions that each department hasn't acknowledged. NOTES.md has the rules in detail.
 
 ## The command
@@ -47,6 +47,13 @@ The `log` lists what happened, in the order it was received. Each entry has one 
 A count that leaves out `meals` repeats the choices of the request that's waiting, or the agreed
 choices if none is. Like any count, it's refused if they outnumber its guests. When `meals` is given,
 a meal that's left out of it is 0, so `"meals": {}` clears the choices.
+
+A count that needs no consent applies in full. When one has to wait, any fall in the guests expected
+and the guarantee applies at once, but the meals that it lowers wait too. If the agreed choices would
+then outnumber the guests expected, just enough come off to fit. They come off the meals that the
+count lowers, in the menu's order, each no further than it asks. Accepting grants the whole count, and
+after a decline or a lapse the meals stay as they stood while it waited. The report lists the
+guarantee if accepting would raise it, and then every meal that would change, up or down.
 
 Only acknowledgments are taken once a function has started.
 
@@ -99,9 +106,10 @@ These are proved of each function, for any counts, answers and acknowledgments.
   request that's waiting, or the agreed ones if none is.
 - Once consent is needed, only an acceptance raises the guarantee, the number to cook for or the
   count of any chosen meal. It has to name the request that's waiting, and grants just that one.
-- A count waits just when it's late and would raise the guarantee or a meal. Meanwhile each meal
-  stands at the lesser of what's asked for and what was agreed, and the guests expected at the lesser
-  of what's asked for and what was guaranteed.
+- A count waits just when it's late and would raise the guarantee or a meal. Meanwhile the guests
+  expected are the lesser of what's asked for and what was guaranteed. It costs the client only the
+  agreed meals that no longer fit those guests, in the menu's order and each no further than it asks.
+  A decline or a lapse changes no number.
 - Meal choices and unassigned meals add up exactly to the number to cook for, which is never less
   than the guarantee.
 - An entry issues one revision if it changes the numbers, and otherwise none. That revision holds the

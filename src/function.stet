@@ -8,14 +8,14 @@ import ./revisions { Revisions }
 import ./rules
 import ./terms { Cutoff, Guests, Terms }
 
-// A late count whose increases wait for the kitchen's answer.
+// A late count that has an increase, and so waits for the kitchen's answer.
 pub data Request { id: Text, at: Moment, count: HeadCount }
 
 pub type Function {
   pub readonly starts: Moment,
   pub readonly menu: List<Text>,
   pub readonly terms: Terms,
-  pub readonly agreed: HeadCount,  // The client's count, less any increase that lacks consent.
+  pub readonly agreed: HeadCount,  // The client's count, less any change that lacks consent.
   pub readonly guarantee: Guarantee,
   pub readonly revisions: Revisions,
   pub readonly request: Request? = none,
@@ -24,8 +24,8 @@ pub type Function {
 }
   claim @agreed.guests <= @guarantee.guests and @agreed.follows(@menu)
 
-  // A request's reductions have been applied already, so only increases wait.
-  claim if @request is some(request) { only_adds(request.count, @agreed) }
+  // A request's fall in guests has been applied already, and it waits only if it has an increase.
+  claim if @request is some(request) { request.count.guests >= @agreed.guests }
   claim if @request is some(request) {
     request.count.follows(@menu) and rules.is_increase(request.count, @guarantee.guests, @agreed)
   }
@@ -60,12 +60,6 @@ pub type Function {
       harms.asks_no_more(@numbers(), (old self).numbers())
     }
   }
-
-spec fn only_adds(count: HeadCount, base: HeadCount) -> Bool {
-  count.guests >= base.guests
-    and count.choices.size == base.choices.size
-    and every i, choice in count.choices { choice.guests >= base.choices[i].guests }
-}
 
 pub fn Function.new(starts: Moment, meals: Set<Text>, take terms: Terms) -> Function {
   claim result.starts == starts and result.menu == meals.keys() and result.terms == terms
@@ -170,10 +164,11 @@ pub fn Function.submit(
     none => (@request?.count else @agreed).with_guests(guests)
   }
 
-  granted = if @is_late(at) { asked.capped(@guarantee.guests, @agreed.choices) } else { asked }
+  has_to_wait = @is_late(at) and asked.exceeds(@guarantee.guests, @agreed)
+  granted = if has_to_wait { asked.held_back(@guarantee.guests, @agreed) } else { asked }
   @settle(at, granted, wanted_guarantee: granted.guests)
   @count_ids.add(id)
-  if granted != asked { @request = Request { id, at, count: asked } }
+  if has_to_wait { @request = Request { id, at, count: asked } }
 }
 
 // The kitchen names the request, so that an answer to an old one can't commit it to a newer one.

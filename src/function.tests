@@ -57,10 +57,10 @@ test "going back to the agreed count withdraws a request" {
   expect dinner.request is none and dinner.numbers() == booked_dinner().numbers()
 }
 
-test "a late count's reductions apply while its increases wait" {
+test "a late count's fall in guests applies at once, while its meals wait" {
   var dinner = booked_dinner()
   dinner.submit(dinner_time - 60h, "swap", 97, meals(50, 37))
-  expect dinner.agreed == diners(97, beef: 50, fish: 30) and dinner.numbers().guarantee == 97
+  expect dinner.agreed == diners(97, beef: 60, fish: 30) and dinner.numbers().guarantee == 97
   dinner.accept(dinner_time - 10h, "swap")
   expect dinner.agreed == diners(97, beef: 50, fish: 37) and dinner.numbers().guarantee == 97
 }

@@ -1,5 +1,6 @@
 // A number of guests, and the meals that some of them have chosen.
 import ./refusal { Refusal }
+import ./rules
 import ./terms { Guests }
 
 pub data Choice { meal: Text, guests: Guests }
@@ -45,6 +46,7 @@ internal fn HeadCount.new(menu: [Text], guests: Guests, chosen: Map<Text, Guests
 
 // Returns the same choices for another number of guests.
 internal fn HeadCount.with_guests(self, guests: Guests) -> HeadCount {
+  claim never panics
   claim succeeds == (@choices.sum(choice => choice.guests) <= guests)
   claim if succeeds { result.guests == guests and result.choices == @choices }
 
@@ -52,19 +54,51 @@ internal fn HeadCount.with_guests(self, guests: Guests) -> HeadCount {
   HeadCount { guests, choices: @choices }
 }
 
-// Cuts this count down to at most `guests` in all, and at most `limits` of each meal.
-internal fn HeadCount.capped(self, guests: Guests, limits: [Choice]) -> HeadCount {
-  proved require limits.size == @choices.size
-  proved require limits.sum(limit => limit.guests) <= guests
-  claim result.guests == min(@guests, guests) and result.choices.size == @choices.size
-  claim every i, choice in result.choices {
-    choice.meal == @choices[i].meal and choice.guests == min(@choices[i].guests, limits[i].guests)
-  }
+// Whether this count would raise the guarantee, or asks for more of some meal than is agreed.
+internal fn HeadCount.exceeds(self, guarantee: Guests, agreed: HeadCount) -> Bool {
+  proved require agreed.choices.size == @choices.size
+  claim result == rules.is_increase(self, guarantee, agreed)
 
+  @guests > guarantee or any i, choice in @choices { choice.guests > agreed.choices[i].guests }
+}
+
+// Returns what stands while this count waits for consent. The agreed meals stay, except that just
+// enough come off those that this count lowers, in the menu's order, to fit the guests.
+internal fn HeadCount.held_back(self, guarantee: Guests, agreed: HeadCount) -> HeadCount {
+  proved require agreed.choices.size == @choices.size and agreed.guests <= guarantee
+  claim rules.is_held_back(result, self, guarantee, agreed)
+  claim result.choices.size == agreed.choices.size
+  claim every i, choice in result.choices { choice.meal == agreed.choices[i].meal }
+
+  guests = min(@guests, guarantee)
+  var excess = max(agreed.choices.sum(choice => choice.guests) - guests, 0)
   var choices = List<Choice>()
-  for i, choice in @choices {
-    choices.push(Choice { ..choice, guests: min(choice.guests, limits[i].guests) })
+  for i, choice in agreed.choices {
+    invariant choices.size == i and excess >= 0
+    invariant choices.sum(each => each.guests)
+        + agreed.choices[i..].sum(each => each.guests)
+        - excess
+      == min(agreed.choices.sum(each => each.guests), guests)
+    invariant choices.sum(each => each.guests) <= agreed.choices[..i].sum(each => each.guests)
+    invariant excess == 0
+      or choices.sum(each => each.guests) <= @choices[..i].sum(each => each.guests)
+    invariant every k, kept in choices {
+      lowest = min(@choices[k].guests, agreed.choices[k].guests)
+      kept.meal == agreed.choices[k].meal
+        and lowest <= kept.guests <= agreed.choices[k].guests
+        and (excess == 0 or kept.guests == lowest)
+    }
+
+    invariant every k, kept in choices {
+      kept.guests == agreed.choices[k].guests or every j in 0..k {
+        choices[j].guests == min(@choices[j].guests, agreed.choices[j].guests)
+      }
+    }
+
+    cut = min(excess, max(choice.guests - @choices[i].guests, 0))
+    choices.push(Choice { ..choice, guests: choice.guests - cut })
+    excess -= cut
   }
 
-  HeadCount { guests: min(@guests, guests), choices }
+  HeadCount { guests, choices }
 }

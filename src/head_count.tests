@@ -20,8 +20,17 @@ test "choices whose total is too large for an Int are refused" {
   expect HeadCount(menu, most, Map.of(menu, meal => (meal, most))) fails :more_choices_than_guests
 }
 
-test "capping keeps each reduction and drops each increase" {
-  limits = diners(100, beef: 60, fish: 30).choices
-  expect diners(110, beef: 50, fish: 45).capped(100, limits) == diners(100, beef: 50, fish: 30)
-  expect diners(90, beef: 60, fish: 30).capped(100, limits) == diners(90, beef: 60, fish: 30)
+test "holding a count back drops each increase, and cuts only the meals that don't fit" {
+  agreed = diners(100, beef: 60, fish: 30)
+  expect diners(110, beef: 50, fish: 45).held_back(100, agreed) == agreed
+  expect diners(90, beef: 50, fish: 31).held_back(100, agreed) == diners(90, beef: 60, fish: 30)
+  expect diners(89, beef: 50, fish: 31).held_back(100, agreed) == diners(89, beef: 59, fish: 30)
+  expect diners(70, beef: 61, fish: 5).held_back(100, agreed) == diners(70, beef: 60, fish: 10)
+}
+
+test "a late count needs consent for more guests than are guaranteed, or more of a meal" {
+  agreed = diners(95, beef: 60, fish: 30)
+  expect not diners(100, beef: 60, fish: 30).exceeds(100, agreed)
+  expect diners(101, beef: 60, fish: 30).exceeds(100, agreed)
+  expect diners(40, beef: 0, fish: 31).exceeds(100, agreed)
 }

@@ -34,19 +34,19 @@ fn detail_lines(current: Status) -> List<Text> {
   lines
 }
 
-// Lists just the numbers that accepting the request would raise.
+// Lists all that the kitchen would be agreeing to: a rise in the guarantee, and any change of meal.
 fn describe_request(request: Request, binding: Numbers) -> Text {
-  var rises = List<Text>()
+  var changes = List<Text>()
   if request.count.guests > binding.guarantee {
-    rises.push("guarantee {binding.guarantee} to {request.count.guests}")
+    changes.push("guarantee {binding.guarantee} to {request.count.guests}")
   }
 
   for i, asked in request.count.choices {
     agreed = binding.choices[i].guests
-    if asked.guests > agreed { rises.push("{asked.meal} {agreed} to {asked.guests}") }
+    if asked.guests != agreed { changes.push("{asked.meal} {agreed} to {asked.guests}") }
   }
 
-  "{rises.join(", ")} (count {request.id}, sent {format_time(request.at)})"
+  "{changes.join(", ")} (count {request.id}, sent {format_time(request.at)})"
 }
 
 fn describe_backlog(backlog: Backlog) -> Text? {

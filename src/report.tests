@@ -24,6 +24,7 @@ test "a function with no counts" {
 test "a function with a request, and departments that are behind" {
   var dinner = empty_dinner()
   dinner.submit(dinner_time - 480h, "a", 100, meals(60, 30))
+  dinner.submit(dinner_time - 60h, "less beef", 100, meals(55, 30))
   dinner.submit(dinner_time - 60h, "b", 110, meals(55, 45))
   dinner.acknowledge(dinner_time - 60h, "kitchen", 2)
   dinner.acknowledge(dinner_time - 60h, "service", 1)

@@ -88,7 +88,8 @@ pub spec fn took_count(
     and is_increase(asked, before.guarantee.guests, before.agreed)
 
   (if has_to_wait {
-    after.request == Request { id, at, count: asked } and is_held_back(after.agreed, asked, before)
+    after.request == Request { id, at, count: asked }
+      and is_held_back(after.agreed, asked, before.guarantee.guests, before.agreed)
   } else {
     after.request is none and after.agreed == asked
   })
@@ -98,12 +99,30 @@ pub spec fn took_count(
     }
 }
 
-// While a request waits, each number is the lesser of what it asks for and what was binding.
-spec fn is_held_back(agreed: HeadCount, asked: HeadCount, before: Function) -> Bool {
-  agreed.guests == min(asked.guests, before.guarantee.guests)
-    and every i, choice in agreed.choices {
-      choice.guests == min(chosen(asked, i), chosen(before.agreed, i))
+// While a request waits, the agreed meals stay, except for just enough to fit the guests expected.
+pub spec fn is_held_back(
+  held: HeadCount,
+  asked: HeadCount,
+  guarantee: Int,
+  agreed: HeadCount,
+) -> Bool {
+  held.guests == min(asked.guests, guarantee)
+    and held.choices.sum(choice => choice.guests)
+      == min(agreed.choices.sum(choice => choice.guests), held.guests)
+    and (every i in 0..agreed.choices.size {
+      lowest(asked, agreed, i) <= chosen(held, i) <= chosen(agreed, i)
+    })
+    and every i in 0..agreed.choices.size {
+      // A meal is only cut once those before it on the menu have been cut as far as they may.
+      if chosen(held, i) < chosen(agreed, i) {
+        every earlier in 0..i { chosen(held, earlier) == lowest(asked, agreed, earlier) }
+      }
     }
+}
+
+// A meal is cut no further than the count asks.
+spec fn lowest(asked: HeadCount, agreed: HeadCount, meal_index: Int) -> Int {
+  min(chosen(asked, meal_index), chosen(agreed, meal_index))
 }
 
 pub spec fn can_answer(state: Function, at: Moment, id: Str) -> Bool {
