@@ -276,3 +276,24 @@ test "accepting a count with no meals grants the choices that were waiting" with
 
     """
 }
+
+test "every refusal is reported, however many there are" with scenarios {
+  input = dinner_file("[]", List.filled(1001, entry("06-10T10", `"accept": "z"`)))
+  refusals =
+    List.filled_by(1001, i => "banquet: log[{i}] was refused: count z isn't awaiting consent\n")
+  with_tool(() => {
+    run = run_command(friday, input: input)
+    expect run.stderr == refusals.join("")
+    expect run.exit_code == 1 and run.stdout == """
+      As of 2027-06-11T12:00:00Z
+
+      Dinner, starting 2027-06-12T18:00:00Z
+        Guaranteed: 0 (0 expected)
+        Cook for: 0 (0 unassigned)
+        Reduction available: 0
+        Awaiting consent: nothing
+        Unacknowledged: nothing
+
+      """
+  })
+}

@@ -27,6 +27,17 @@ expect_line '  Cook for: 927000 (500000 fish, 427000 unassigned)'
 expect_line '  Reduction available: 0'
 expect_line '  Unacknowledged: kitchen (revisions 1 to 200001)'
 
+# With the function's name misspelled, every one of those counts is refused, and has to be named.
+sed 's/"function": "Gala"/"function": "Gal"/' event.json > refused.json
+code=0
+"$PROGRAM" refused.json --at 2027-06-02T00:00:00Z > out 2> err || code=$?
+[ "$code" = 1 ] || { echo "expected exit code 1, but got $code"; exit 1; }
+awk 'BEGIN {
+  for (i = 0; i <= 200000; i++) {
+    print "banquet: log[" i "] was refused: the plan has no function named Gal"
+  }
+}' | cmp - err
+
 # A report that can't be written mustn't look like a success.
 if [ -w /dev/full ]; then
   code=0
