@@ -15,6 +15,7 @@ None.
 8. A count that leaves out `meals` never changes what the client has chosen.
 9. While a count waits, or once it's declined or has lapsed, it has cost the client no agreed meal
    beyond those that had to go to fit the guests expected.
+10. Every refused entry is reported, and no other.
 
 ## Other rules
 - A count takes effect when it's dated, and the date is trusted. So one that's dated before the

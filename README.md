@@ -1,8 +1,8 @@
 # Banquet Guest Guarantees
 
 A library, with a small command, that replays a client's changing head counts through a hotel's
-tightening cutoffs. For each function of an event, it gives the number guaranteed, the number to cook
-for, the reduction still available, the change that awaits the kitchen's consent, and the
+tightening cutoffs. For each function of an event, it gives the number guaranteed, the number to
+cook for, the reduction still available, the change that awaits the kitchen's consent, and the
 revisions that each department hasn't acknowledged. NOTES.md has the rules in detail.
 
 ## The command
@@ -21,9 +21,10 @@ The report begins like this, and goes on to the dinner's revisions and the other
       Awaiting consent: guarantee 184 to 190, vegan 12 to 18 (count d6, sent 2027-06-10T08:00:00Z)
       Unacknowledged: service (revisions 4 to 5), billing (revisions 1 to 5)
 
-With no file it reads standard input, and with no `--at` it reports as of now. An entry that's refused
-is named on standard error, as in `log[0]` for the first, and the report is made without it. The exit
-code is then 1. It's 2 for input that can't be used, and 3 if the report couldn't be written.
+With no file it reads standard input, and with no `--at` it reports as of now. An entry that's
+refused is named on standard error, as in `log[0]` for the first, and the report is made without it.
+The exit code is then 1. It's 2 for input that can't be used, and 3 if the report couldn't be
+written.
 
 ## The input
 
@@ -45,21 +46,21 @@ The `log` lists what happened, in the order it was received. Each entry has one 
 | `acknowledge` | A department has seen that revision, which covers the earlier ones. Each change to a function's numbers is a revision, counting from 1. Accepting a request doesn't acknowledge it. |
 
 A count that leaves out `meals` repeats the choices of the request that's waiting, or the agreed
-choices if none is. Like any count, it's refused if they outnumber its guests. When `meals` is given,
-a meal that's left out of it is 0, so `"meals": {}` clears the choices.
+choices if none is. Like any count, it's refused if they outnumber its guests. When `meals` is
+given, a meal that's left out of it is 0, so `"meals": {}` clears the choices.
 
 A count that needs no consent applies in full. When one has to wait, any fall in the guests expected
-and the guarantee applies at once, but the meals that it lowers wait too. If the agreed choices would
-then outnumber the guests expected, just enough come off to fit. They come off the meals that the
-count lowers, in the menu's order, each no further than it asks. Accepting grants the whole count, and
-after a decline or a lapse the meals stay as they stood while it waited. The report lists the
-guarantee if accepting would raise it, and then every meal that would change, up or down.
+and the guarantee applies at once, but the meals that it lowers wait too. If the agreed choices
+would then outnumber the guests expected, just enough come off to fit. They come off the meals that
+the count lowers, in the menu's order, each no further than it asks. Accepting grants the whole
+count, and after a decline or a lapse the meals stay as they stood while it waited. The report lists
+the guarantee if accepting would raise it, and then every meal that would change, up or down.
 
 Only acknowledgments are taken once a function has started.
 
 The hotel dates each entry when it receives it, and those dates are trusted. A mistyped date or
-number is put right by correcting that entry in the log. A second count wouldn't undo it, since every
-fall uses allowance, even one that undoes a rise.
+number is put right by correcting that entry in the log. A second count wouldn't undo it, since
+every fall uses allowance, even one that undoes a rise.
 
 ## The library
 
@@ -133,13 +134,18 @@ These are proved of `replay`, for any plan, log and time:
 - Every entry that the rules refuse is picked out by its index to be reported, and no other.
 - It never panics, though it could run out of memory.
 
-All of that work is done before your closure is called, so those proofs don't depend on it. The
-reason for a refusal, and passing each refusal to the closure, are only tested.
+All of that work is done before your closure is called, so those proofs don't depend on it.
 
-The proofs begin at the plan and the log, and end at the statuses. Reading the JSON and the options,
-writing the report and the exit codes are only tested, and no proof rules out a panic there. Replays
-of random logs, under random terms, functions, menus and departments, are compared with a plain
-model. The built command is run on 200,000 counts, and the example above from another project.
+It's proved of the command that, once it has read its input, it writes a line to standard error for
+every refused entry, and names no other as refused. That proof goes through the loop that calls your
+closure, though with the command's own. The reasons, the order of the lines, and that none is
+repeated are only tested.
+
+The other proofs begin at the plan and the log, and end at the statuses. Reading the JSON and the
+options, writing the report and the exit codes are only tested, and no proof rules out a panic
+there. Replays of random logs, under random terms, functions, menus and departments, are compared
+with a plain model. The built command is run on 200,000 counts and as many refusals, and the example
+above from another project.
 
 Ranges and the order of cutoffs are checked at run time. Every proof takes the entries' dates on
 trust, so a backdated count can get around a cutoff or the kitchen's consent (see NOTES.md).

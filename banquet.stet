@@ -62,3 +62,8 @@ pub fn replay<E>(
   for index, reason in outcome.refused { on_refusal(index, reason) }
   outcome.statuses
 }
+
+// Whether the rules refuse the entry at `index`, given those before it. Only claims can use this.
+pub spec fn is_refused(plan: Plan, log: [Entry], index: Int) -> Bool {
+  event.is_refused(plan, log, index)
+}

@@ -165,6 +165,10 @@ spec fn Event.after_log(self, log: [Entry]) -> Event {
   before.after(entry) else before
 }
 
+pub spec fn is_refused(plan: Plan, log: [Entry], index: Int) -> Bool {
+  Event(plan).refuses(log, index)
+}
+
 spec fn Event.refuses(self, log: [Entry], index: Int) -> Bool {
   log.get(index) is some(entry) and not @after_log(log[..index]).can_take(entry)
 }

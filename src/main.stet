@@ -1,7 +1,7 @@
 // banquet [FILE] [--at TIME]
 //
 // Exits with 1 if an entry was refused, 2 if the input can't be used, and 3 if output was lost.
-import banquet { Entry, Plan }
+import banquet { Entry, Plan, Refusal }
 import cli
 import io
 import json { Json }
@@ -24,15 +24,38 @@ fn read_event(file: cli.File?) -> EventFile {
   json.decode_strict<EventFile>(io.reader_or_stdin(file?.path()).read_all())
 }
 
+// Returns the exit code.
+fn report_refusal(index: Size, reason: Refusal) -> u8 {
+  claim io.report(1, "banquet: log[{index}] was refused: {reason}") called
+
+  io.report(1, "banquet: log[{index}] was refused: {reason}")
+}
+
 fn main() -> u8 {
+  // Every refused entry is reported, and no other. This also covers the loop in `banquet.replay`,
+  // which can't make claims about its calls of a closure.
+  claim before report_refusal(index) {
+    any read_event(_) returned input { banquet.is_refused(input.plan, input.log, index) }
+  }
+
+  claim after read_event(_) returned input {
+    every index in 0..input.log.size {
+      not banquet.is_refused(input.plan, input.log, index) or report_refusal(index) called
+    }
+  }
+
   options = cli.read<Options>("banquet") catch e { return cli.report(e) }
   input = read_event(options.file) catch e { return io.report(2, "banquet: {e}") }
   as_of = options.at?.moment() else Clock.now()
 
   var exit_code: u8 = 0
   statuses = banquet.replay(input.plan, input.log, as_of, (index, reason) => {
-    exit_code = io.report(1, "banquet: log[{index}] was refused: {reason}")
+    exit_code = report_refusal(index, reason)
   })
+
+  prove every index in 0..input.log.size {
+    not banquet.is_refused(input.plan, input.log, index) or report_refusal(index) called
+  }
 
   io.with_stdout(add => add(report.render(statuses, as_of))) catch e {
     return io.report(3, "banquet: output was lost: {e}")
