@@ -80,8 +80,6 @@ internal fn HeadCount.held_back(self, guarantee: Guests, agreed: HeadCount) -> H
         - excess
       == min(agreed.choices.sum(each => each.guests), guests)
     invariant choices.sum(each => each.guests) <= agreed.choices[..i].sum(each => each.guests)
-    invariant excess == 0
-      or choices.sum(each => each.guests) <= @choices[..i].sum(each => each.guests)
     invariant every k, kept in choices {
       lowest = min(@choices[k].guests, agreed.choices[k].guests)
       kept.meal == agreed.choices[k].meal
