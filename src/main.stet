@@ -27,6 +27,7 @@ fn read_event(file: cli.File?) -> EventFile {
 // Returns the exit code.
 fn report_refusal(index: Size, reason: Refusal) -> u8 {
   claim io.report(1, "banquet: log[{index}] was refused: {reason}") called
+  claim io.report.calls.size == 1
 
   io.report(1, "banquet: log[{index}] was refused: {reason}")
 }
