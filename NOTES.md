@@ -16,13 +16,25 @@ None.
 9. While a count waits, or once it's declined or has lapsed, it has cost the client no agreed meal
    beyond those that had to go to fit the guests expected.
 10. Every refused entry is reported, and no other.
+11. Once a cutoff has passed, none that's listed before it comes into force again.
+12. If nothing else is entered, the reduction shown stays available up to the next cutoff shown, and
+    no count waits up to the time shown for consent.
+13. Adding a holiday never makes a deadline later.
+14. No answer depends on the machine's own time zone.
 
 ## Other rules
 - A count takes effect when it's dated, and the date is trusted. So one that's dated before the
   cutoffs can cut or raise the guarantee freely, unless the function has a later count or answer.
 - A count that's dated in the future is taken, and blocks the function's counts and answers that are
   dated before it. Until its date, the report doesn't mention it, and still shows a reduction.
-- Cutoffs are whole hours of elapsed time before each function, and not business days.
+- A deadline is whole hours of elapsed time before its function, or a local time some business days
+  before the local date of its start. Of a time that the clocks show twice it's the second, and one
+  that they skip moves forward by the length of the jump, even if that takes it past the start.
+- For each function, a cutoff is ignored if one that's listed after it falls no later.
+- A function's own terms replace the plan's altogether.
+- A `null` calendar, function's terms or part of a deadline counts as left out.
+- Zones and weekdays are spelled exactly, as in "America/New_York" and "saturday".
+- A time in a refusal's message is in UTC, even with a calendar, since it isn't part of the report.
 - An allowance is a percentage of the guarantee that stood at the cutoff, rounded down. What one
   period leaves unused doesn't carry over to the next.
 - Every fall uses allowance, even one that only undoes a rise.
@@ -30,7 +42,7 @@ None.
   doesn't fall again at the next cutoff unless the client sends another count.
 - The kitchen cooks for the guarantee, even if fewer guests are expected, plus the overset, which is
   rounded up.
-- An entry dated exactly at a cutoff, or at the function's start, is still in time.
+- An entry dated exactly at a deadline, or at the function's start, is still in time.
 - Meals that came off to fit the guests expected don't come back if the request is declined or
   replaced. Asking for them again is a late increase.
 - `"meals": null` is invalid input, since it could mean either to keep the choices or to clear them.
