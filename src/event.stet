@@ -10,7 +10,12 @@ import ./terms { Guests, Terms }
 part proofs/event
 
 pub data Plan { terms: Terms, departments: Set<Text>, functions: Map<Text, FunctionPlan> }
-pub data FunctionPlan { starts: Moment, menu: Set<Text> = Set() }
+
+pub data FunctionPlan {
+  starts: Moment,
+  menu: Set<Text> = Set(),
+  terms: Terms? = none,  // These replace the plan's altogether.
+}
 
 pub data Entry { at: Moment, function: Text, action: Action }
 
@@ -47,7 +52,9 @@ pub fn replay(plan: Plan, log: [Entry], as_of: Moment) -> Outcome {
       and each.describes(state, plan.departments.keys(), as_of)
   }
 
-  claim every each in result.statuses { harms.is_harmless(each, plan.terms, log, as_of) }
+  claim every each in result.statuses {
+    harms.is_harmless(each, plan.terms_of(each.name), log, as_of)
+  }
 
   // It lists every entry that's left out, and no other.
   claim every index: Size { result.refused.has(index) == start.refuses(log, index) }
@@ -92,13 +99,17 @@ pub fn replay(plan: Plan, log: [Entry], as_of: Moment) -> Outcome {
 
   statuses =
     so_far.functions.map((name, each) => Status(name, each, plan.departments.keys(), as_of))
-  prove every each in statuses { harms.is_harmless(each, plan.terms, log, as_of) } by {
+  prove every each in statuses {
+    harms.is_harmless(each, plan.terms_of(each.name), log, as_of)
+  } by {
     log_explains(start, each.name, log, log.size, as_of)
     status_is_harmless(each, so_far.functions[each.name], plan.departments.keys(), log, as_of)
   }
 
   Outcome { statuses, refused }
 }
+
+spec fn Plan.terms_of(self, name: Str) -> Terms { @functions.get(name)?.terms else @terms }
 
 spec fn Event.follows(self, plan: Plan) -> Bool {
   @departments == plan.departments
@@ -107,7 +118,7 @@ spec fn Event.follows(self, plan: Plan) -> Bool {
       plan.functions.get(name) is some(planned)
         and state.starts == planned.starts
         and state.menu == planned.menu.keys()
-        and state.terms == plan.terms
+        and state.terms == (planned.terms else plan.terms)
     }
 }
 
@@ -117,7 +128,7 @@ fn Event.new(plan: Plan) -> Event {
 
   var functions = Map<Text, Function>()
   for name, planned in plan.functions {
-    functions[name] = Function(planned.starts, planned.menu, plan.terms)
+    functions[name] = Function(planned.starts, planned.menu, planned.terms else plan.terms)
   }
 
   Event { departments: plan.departments, functions }

@@ -297,3 +297,71 @@ test "every refusal is reported, however many there are" with scenarios {
       """
   })
 }
+
+// The rest have several functions, and each gives its own plan.
+fn event_file(plan: Str, log: [Text]) -> Text {
+  `{"plan": {` + plan + `}, "log": [` + log.join(", ") + "]}"
+}
+
+fn count_entry(at: Str, name: Str, id: Str, guests: Int, more: Str = "") -> Text {
+  """
+    \{"at": "{at}", "function": "{name}",
+     "action": \{"count": \{"id": "{id}", "guests": {guests}{more}\}\}\}
+    """
+}
+
+fn booking_entry(name: Str, guests: Int) -> Text {
+  count_entry("2027-03-01T15:00:00Z", name, "a", guests)
+}
+
+const own_terms_plan = `
+  "terms": {
+    "cutoffs": [{"hours_before": 72, "allowance_percent": 0}],
+    "consent_hours_before": 72, "overset_percent": 5
+  },
+  "departments": [],
+  "functions": {
+    "Dinner": {"starts": "2027-06-12T18:00:00Z"},
+    "Coffee": {"starts": "2027-06-12T15:00:00Z", "terms": {
+      "cutoffs": [{"hours_before": 48, "allowance_percent": 20}], "consent_hours_before": 4
+    }}
+  }
+  `
+
+test "a function's own terms replace the plan's, including its overset" with scenarios {
+  input = event_file(own_terms_plan, [
+    booking_entry("Dinner", 100),
+    booking_entry("Coffee", 100),
+    count_entry("2027-06-11T09:00:00Z", "Dinner", "b", 85),
+    count_entry("2027-06-11T09:00:00Z", "Coffee", "b", 85),
+    count_entry("2027-06-11T10:00:00Z", "Dinner", "c", 110),
+    count_entry("2027-06-11T10:00:00Z", "Coffee", "c", 110),
+  ])
+
+  expect report_for(input) == """
+    As of 2027-06-11T12:00:00Z
+
+    Dinner, starting 2027-06-12T18:00:00Z
+      Guaranteed: 100 (100 expected)
+      Cook for: 105 (105 unassigned)
+      Reduction available: 0
+      Awaiting consent: guarantee 100 to 110 (count c, sent 2027-06-11T10:00:00Z)
+      Unacknowledged: nothing
+        Revision                Issued  Expected  Guaranteed  Cook for
+               1  2027-03-01T15:00:00Z       100         100       105
+               2  2027-06-11T09:00:00Z        85         100       105
+               3  2027-06-11T10:00:00Z       100         100       105
+
+    Coffee, starting 2027-06-12T15:00:00Z
+      Guaranteed: 110 (110 expected)
+      Cook for: 110 (110 unassigned)
+      Reduction available: 5
+      Awaiting consent: nothing
+      Unacknowledged: nothing
+        Revision                Issued  Expected  Guaranteed  Cook for
+               1  2027-03-01T15:00:00Z       100         100       100
+               2  2027-06-11T09:00:00Z        85          85        85
+               3  2027-06-11T10:00:00Z       110         110       110
+
+    """
+}

@@ -2,6 +2,7 @@
 // types, and calls none of its functions.
 import ./event { Count, Entry, Plan }
 import ./refusal { Refusal }
+import ./terms { Terms }
 
 pub data Order { guests: Int, meals: List<(Text, Int)> }
 pub data Version { at: Moment, guarantee: Int, order: Order }
@@ -39,13 +40,13 @@ pub fn Model.guarantee(self) -> Int { @versions.last()?.guarantee else 0 }
 pub fn Model.order(self) -> Order { @versions.last()?.order else @order_for(0, Map()) }
 
 pub fn Model.prepare(self, guarantee: Int) -> Int {
-  (guarantee * (10_000 + @plan.terms.overset_percent.units) + 9999) / 10_000
+  (guarantee * (10_000 + @terms().overset_percent.units) + 9999) / 10_000
 }
 
 // Adds up the period's falls afresh, where the library keeps a running allowance.
 pub fn Model.available(self, at: Moment) -> Int {
   if at > @starts() { return 0 }
-  passed = @plan.terms.cutoffs.filter(each => at > @deadline(each.hours_before))
+  passed = @terms().cutoffs.filter(each => at > @deadline(each.hours_before))
   cutoff = passed.min_by(each => each.hours_before) else return @guarantee()
   opened = @deadline(cutoff.hours_before)
 
@@ -70,7 +71,7 @@ pub fn Model.apply(edit self, entry: Entry) {
   match entry.action {
     :count(count) => {
       asked = @order_for(count.guests, @meals_of(count))
-      is_late = entry.at > @deadline(@plan.terms.consent_hours_before)
+      is_late = entry.at > @deadline(@terms().consent_hours_before)
       order = if is_late { @granted_without_consent(asked) } else { asked }
       @bind(entry.at, max(order.guests, @guarantee() - @available(entry.at)), order)
       @waiting = if order == asked {
@@ -136,6 +137,8 @@ fn Model.objections_to(self, entry: Entry) -> List<Refusal> {
   if times.max() is some(latest) and latest > entry.at { reasons.push(:out_of_order(latest)) }
   reasons
 }
+
+fn Model.terms(self) -> Terms { @plan.functions[@name].terms else @plan.terms }
 
 fn Model.deadline(self, hours_before: Int) -> Moment { @starts() - 1h * hours_before }
 

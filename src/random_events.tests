@@ -12,7 +12,12 @@ pub fn plan(edit rng: Rng) -> Plan {
   var functions = Map<Text, FunctionPlan>()
   for name in some_of(edit rng, ["dinner", "brunch", "tea"]) {
     menu = some_of(edit rng, ["beef", "fish", "vegan", "Beef"])
-    functions[name] = FunctionPlan { starts: dinner_time + 12h * rng.below(8), menu }
+    own_terms = if rng.below(3) == 0 { random_terms(edit rng) } else { none }
+    functions[name] = FunctionPlan {
+      starts: dinner_time + 12h * rng.below(8),
+      menu,
+      terms: own_terms,
+    }
   }
 
   departments = some_of(edit rng, ["kitchen", "service", "billing"])
