@@ -3,10 +3,12 @@
 // Start at `replay`, or use a `Function` to follow one function as its entries arrive.
 pub module
 
+import ./src/calendar
 import ./src/event
 import ./src/function
 import ./src/guarantee
 import ./src/head_count
+import ./src/local_time
 import ./src/numbers
 import ./src/refusal
 import ./src/revisions
@@ -22,6 +24,13 @@ pub type Cutoff = terms.Cutoff
 pub type Guests = terms.Guests
 pub type Hours = terms.Hours
 pub type Percent = terms.Percent
+
+// The hotel's calendar.
+pub type Calendar = calendar.Calendar
+pub type TimeZone = local_time.TimeZone
+pub type Weekend = calendar.Weekend
+pub type Weekday = calendar.Weekday
+pub type Holidays = calendar.Holidays
 
 // The log.
 pub type Entry = event.Entry

@@ -1,5 +1,6 @@
 // Replays the log of an event that has several functions.
 import json { Json }
+import ./calendar { Calendar }
 import ./function { Function }
 import ./harms
 import ./refusal { Refusal }
@@ -9,7 +10,12 @@ import ./terms { Guests, Terms }
 
 part proofs/event
 
-pub data Plan { terms: Terms, departments: Set<Text>, functions: Map<Text, FunctionPlan> }
+pub data Plan {
+  calendar: Calendar? = none,
+  terms: Terms,
+  departments: Set<Text>,
+  functions: Map<Text, FunctionPlan>,
+}
 
 pub data FunctionPlan {
   starts: Moment,

@@ -58,7 +58,7 @@ fn main() -> u8 {
     not banquet.is_refused(input.plan, input.log, index) or report_refusal(index) called
   }
 
-  io.with_stdout(add => add(report.render(statuses, as_of))) catch e {
+  io.with_stdout(add => add(report.render(statuses, as_of, input.plan.calendar))) catch e {
     return io.report(3, "banquet: output was lost: {e}")
   }
 

@@ -365,3 +365,41 @@ test "a function's own terms replace the plan's, including its overset" with sce
 
     """
 }
+
+fn with_calendar(input: Str, fields: Str) -> Text {
+  input.replace(`"plan": {`, `"plan": {"calendar": {` + fields + "}, ")
+}
+
+test "with a calendar, every time in the report is local" with scenarios {
+  output = report_for(with_calendar(beef_and_fish([late_swap]), `"zone": "Asia/Tokyo"`))
+  expect output.starts_with("As of 2027-06-11T21:00:00+09:00\n")
+  expect output.contains("Dinner, starting 2027-06-13T03:00:00+09:00\n")
+  expect output.contains("sent 2027-06-10T19:00:00+09:00)\n")
+  expect output.contains(" 1  2027-05-01T19:00:00+09:00 ")
+}
+
+fn expect_invalid(input: Str, message: Str) {
+  with_tool(() => {
+    run = run_command("--at 2027-03-01T15:00:00Z", input: input)
+    expect run.exit_code == 2 and run.stdout == "" and run.stderr.contains(message)
+  })
+}
+
+const whole_week = `["monday", "tuesday", "wednesday", "thursday", "friday", "saturday", "sunday"]`
+
+test "an invalid calendar's message names the field" with scenarios {
+  (fields, message) = each(
+    (`"weekend": []`, `calendar.zone": is needed`),
+    (`"zone": "Mars/Olympus"`, `calendar.zone": must be the IANA name`),
+    (`"zone": "UTC", "weekend": ["sat"]`, `calendar.weekend[0]"`),
+    (`"zone": "UTC", "holidays": ["2027-02-29"]`, `calendar.holidays[0]"`),
+    (`"zone": "UTC", "holiday": []`, "holiday isn't allowed here"),
+  )
+
+  expect_invalid(with_calendar(demo, fields), message)
+}
+
+test "a weekend can't be the whole week" with scenarios {
+  input = with_calendar(demo, `"zone": "UTC", "weekend": ` + whole_week)
+  expect_invalid(input, `calendar.weekend": can't have all seven days`)
+}

@@ -1,20 +1,21 @@
 // Writes statuses as text for people to read.
-import banquet { Backlog, Numbers, Request, Status }
+import banquet { Backlog, Calendar, Numbers, Request, Status }
 import printf { replace_control_chars }
 import time
 import unicode
 
-pub fn render(statuses: [Status], as_of: Moment) -> Text {
-  var output = "As of {format_time(as_of)}\n"
+pub fn render(statuses: [Status], as_of: Moment, calendar: Calendar?) -> Text {
+  var output = "As of {format_time(as_of, calendar)}\n"
   for each in statuses {
-    output.add("\n{replace_control_chars(each.name)}, starting {format_time(each.starts)}\n")
-    for line in detail_lines(each) { output.add("  {replace_control_chars(line)}\n") }
+    starts = format_time(each.starts, calendar)
+    output.add("\n{replace_control_chars(each.name)}, starting {starts}\n")
+    for line in detail_lines(each, calendar) { output.add("  {replace_control_chars(line)}\n") }
   }
 
   output
 }
 
-fn detail_lines(current: Status) -> List<Text> {
+fn detail_lines(current: Status, calendar: Calendar?) -> List<Text> {
   binding = current.numbers
   meals = binding.choices.map(choice => "{choice.guests} {choice.meal}, ").join("")
   var lines: List<Text> = [
@@ -23,19 +24,19 @@ fn detail_lines(current: Status) -> List<Text> {
     "Reduction available: {current.reduction_available}",
     match current.consent {
       :nothing_awaited => "Awaiting consent: nothing"
-      :awaiting(request) => "Awaiting consent: {describe_request(request, binding)}"
-      :lapsed(request) => "Lapsed without consent: {describe_request(request, binding)}"
+      :awaiting(request) => "Awaiting consent: {describe_request(request, binding, calendar)}"
+      :lapsed(request) => "Lapsed without consent: {describe_request(request, binding, calendar)}"
     },
   ]
 
   behind = current.unacknowledged.filter_map(describe_backlog)
   lines.push("Unacknowledged: {if behind.is_empty() { "nothing" } else { behind.join(", ") }}")
-  for row in revision_table(current).lines() { lines.push("  {row}") }
+  for row in revision_table(current, calendar).lines() { lines.push("  {row}") }
   lines
 }
 
 // Lists all that the kitchen would be agreeing to: a rise in the guarantee, and any change of meal.
-fn describe_request(request: Request, binding: Numbers) -> Text {
+fn describe_request(request: Request, binding: Numbers, calendar: Calendar?) -> Text {
   var changes = List<Text>()
   if request.count.guests > binding.guarantee {
     changes.push("guarantee {binding.guarantee} to {request.count.guests}")
@@ -46,7 +47,7 @@ fn describe_request(request: Request, binding: Numbers) -> Text {
     if asked.guests != agreed { changes.push("{asked.meal} {agreed} to {asked.guests}") }
   }
 
-  "{changes.join(", ")} (count {request.id}, sent {format_time(request.at)})"
+  "{changes.join(", ")} (count {request.id}, sent {format_time(request.at, calendar)})"
 }
 
 fn describe_backlog(backlog: Backlog) -> Text? {
@@ -56,7 +57,7 @@ fn describe_backlog(backlog: Backlog) -> Text? {
   "{backlog.department} ({range})"
 }
 
-fn revision_table(current: Status) -> Text {
+fn revision_table(current: Status, calendar: Calendar?) -> Text {
   if current.revisions.is_empty() { return "" }
 
   var header: List<Text> = ["Revision", "Issued", "Expected", "Guaranteed", "Cook for"]
@@ -67,7 +68,7 @@ fn revision_table(current: Status) -> Text {
     then = revision.numbers
     row: List<Text> = [
       "{revision.number}",
-      format_time(revision.at),
+      format_time(revision.at, calendar),
       "{then.expected}",
       "{then.guarantee}",
       "{then.prepare}",
@@ -79,5 +80,9 @@ fn revision_table(current: Status) -> Text {
   unicode.format_table(rows, List.filled(header.size, unicode.Align.right))
 }
 
-// Unlike a Moment, a Timestamp prints no fraction for a whole second.
-fn format_time(at: Moment) -> Text { "{time.Timestamp.of(at)}" }
+fn format_time(at: Moment, calendar: Calendar?) -> Text {
+  if calendar is some(local) { return local.zone.format(at) }
+
+  // Unlike a Moment, a Timestamp prints no fraction for a whole second.
+  "{time.Timestamp.of(at)}"
+}

@@ -2,7 +2,7 @@ import banquet { Function }
 import ./samples { dinner_menu, dinner_time, hotel_terms, meals }
 
 fn report_on(dinner: Function, at: Moment, name: Str = "Dinner") -> Text {
-  render([Status(name, dinner, ["kitchen", "service", "billing"], at)], at)
+  render([Status(name, dinner, ["kitchen", "service", "billing"], at)], at, none)
 }
 
 fn empty_dinner() -> Function { Function(dinner_time, Set.of(dinner_menu), hotel_terms) }

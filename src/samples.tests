@@ -1,5 +1,7 @@
 // Values that the tests of several modules share.
+import time
 import ./head_count { HeadCount }
+import ./local_time { TimeZone }
 import ./terms { Cutoff, Guests, Terms }
 
 pub const ten_percent = Cutoff { hours_before: 336, allowance_percent: 10 }
@@ -24,3 +26,6 @@ pub fn diners(guests: Guests, beef: Guests = 0, fish: Guests = 0) -> HeadCount {
 }
 
 pub const dinner_time = Moment.from_seconds(1_812_823_200)  // 2027-06-12T18:00:00Z
+
+pub fn moment(text: Str) -> Moment { time.parse_moment(text) else panic("that's a time") }
+pub fn zone_named(name: Str) -> TimeZone { TimeZone.read(name) else panic("that's a zone") }
