@@ -1,12 +1,14 @@
 // The hotel's time zone, and the days on which it does business.
-import time { Date }
-import ./local_time { TimeZone }
+import time { Date, DayNumber }
+import ./local_time { Day, TimeZone }
 
 pub data Calendar {
   zone: TimeZone,
   weekend: Weekend = [:saturday, :sunday],
   holidays: Holidays = Holidays([]),
 }
+
+pub type BusinessDays = Int where 1 <= it <= 365
 
 pub type Weekday = monday | tuesday | wednesday | thursday | friday | saturday | sunday
 
@@ -21,4 +23,25 @@ pub fn Holidays.new(dates: [Date]) -> Holidays { Holidays { dates: Set.of(dates)
 pub Holidays is StandIn {
   fn stand_in(self) -> List<Date> { @dates.keys() }
   fn from_stand_in(take dates: List<Date>) -> Holidays? { Holidays(dates) }
+}
+
+// Day 0 was a Thursday.
+fn weekday_of(day: Day) -> Weekday { Weekday.all[(day.floor_mod(7) + 3) % 7] }
+
+fn Calendar.is_business_day(self, day: Day) -> Bool {
+  if @weekend.has(weekday_of(day)) { return false }
+  not (DayNumber.of(day) is some(number) and @holidays.dates.has(Date.from_day_number(number)))
+}
+
+// Returns the business day that's `count` of them before `start`, which itself never counts.
+internal fn Calendar.count_back(self, start: Day, count: BusinessDays) -> Day {
+  var day = start
+  for _ in 0..count { day = @previous_business_day(day) }
+  day
+}
+
+fn Calendar.previous_business_day(self, start: Day) -> Day {
+  var day = start - 1
+  while not @is_business_day(day) { day -= 1 }
+  day
 }

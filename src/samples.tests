@@ -1,5 +1,6 @@
 // Values that the tests of several modules share.
-import time
+import time { Date }
+import ./calendar { Calendar, Holidays }
 import ./head_count { HeadCount }
 import ./local_time { TimeZone }
 import ./terms { Cutoff, Guests, Terms }
@@ -29,3 +30,9 @@ pub const dinner_time = Moment.from_seconds(1_812_823_200)  // 2027-06-12T18:00:
 
 pub fn moment(text: Str) -> Moment { time.parse_moment(text) else panic("that's a time") }
 pub fn zone_named(name: Str) -> TimeZone { TimeZone.read(name) else panic("that's a zone") }
+pub fn date(text: Str) -> Date { Date.parse(text) else panic("that's a date") }
+
+// It's closed on weekends, and on Memorial Day, which is a Monday.
+pub fn new_york() -> Calendar {
+  Calendar { zone: zone_named("America/New_York"), holidays: Holidays([date("2027-05-31")]) }
+}
