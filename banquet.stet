@@ -12,6 +12,7 @@ import ./src/local_time
 import ./src/numbers
 import ./src/refusal
 import ./src/revisions
+import ./src/schedule
 import ./src/status
 import ./src/terms
 
@@ -51,6 +52,8 @@ pub type Revision = revisions.Revision
 
 // One function, as its entries arrive.
 pub type Function = function.Function
+pub type Schedule = schedule.Schedule
+pub type TimedCutoff = schedule.TimedCutoff
 pub type Guarantee = guarantee.Guarantee
 pub type Revisions = revisions.Revisions
 

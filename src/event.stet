@@ -5,6 +5,7 @@ import ./function { Function }
 import ./harms
 import ./refusal { Refusal }
 import ./rules
+import ./schedule { Schedule }
 import ./status { Status }
 import ./terms { Guests, Terms }
 
@@ -59,7 +60,7 @@ pub fn replay(plan: Plan, log: [Entry], as_of: Moment) -> Outcome {
   }
 
   claim every each in result.statuses {
-    harms.is_harmless(each, plan.terms_of(each.name), log, as_of)
+    harms.is_harmless(each, start.functions[each.name].schedule, log, as_of)
   }
 
   // It lists every entry that's left out, and no other.
@@ -106,7 +107,7 @@ pub fn replay(plan: Plan, log: [Entry], as_of: Moment) -> Outcome {
   statuses =
     so_far.functions.map((name, each) => Status(name, each, plan.departments.keys(), as_of))
   prove every each in statuses {
-    harms.is_harmless(each, plan.terms_of(each.name), log, as_of)
+    harms.is_harmless(each, start.functions[each.name].schedule, log, as_of)
   } by {
     log_explains(start, each.name, log, log.size, as_of)
     status_is_harmless(each, so_far.functions[each.name], plan.departments.keys(), log, as_of)
@@ -114,8 +115,6 @@ pub fn replay(plan: Plan, log: [Entry], as_of: Moment) -> Outcome {
 
   Outcome { statuses, refused }
 }
-
-spec fn Plan.terms_of(self, name: Str) -> Terms { @functions.get(name)?.terms else @terms }
 
 spec fn Event.follows(self, plan: Plan) -> Bool {
   @departments == plan.departments
@@ -125,6 +124,7 @@ spec fn Event.follows(self, plan: Plan) -> Bool {
         and state.starts == planned.starts
         and state.menu == planned.menu.keys()
         and state.terms == (planned.terms else plan.terms)
+        and state.schedule == Schedule(state.terms)
     }
 }
 

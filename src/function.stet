@@ -6,7 +6,8 @@ import ./numbers { Numbers }
 import ./refusal { Refusal }
 import ./revisions { Revisions }
 import ./rules
-import ./terms { Cutoff, Guests, Terms }
+import ./schedule { Schedule, TimedCutoff }
+import ./terms { Guests, Terms }
 
 // A late count that has an increase, and so waits for the kitchen's answer.
 pub data Request { id: Text, at: Moment, count: HeadCount }
@@ -15,6 +16,7 @@ pub type Function {
   pub readonly starts: Moment,
   pub readonly menu: List<Text>,
   pub readonly terms: Terms,
+  pub readonly schedule: Schedule,
   pub readonly agreed: HeadCount,  // The client's count, less any change that lacks consent.
   pub readonly guarantee: Guarantee,
   pub readonly revisions: Revisions,
@@ -31,7 +33,7 @@ pub type Function {
   }
 
   claim match @latest {
-    some(latest) => @guarantee.period == @terms.cutoff_at(@starts - latest)
+    some(latest) => @guarantee.period == @schedule.cutoff_at(@starts - latest)
     none => @guarantee.period is none and @guarantee.guests == 0
   }
 
@@ -56,22 +58,24 @@ pub type Function {
   // Once it's late, nothing but the kitchen's acceptance gives it more to cook. `settle` is a
   // private helper, and the claim covers its callers.
   claim every method except [accept, settle] {
-    if @latest is some(latest) and @terms.needs_consent(@starts - latest) {
+    if @latest is some(latest) and @schedule.needs_consent(@starts - latest) {
       harms.asks_no_more(@numbers(), (old self).numbers())
     }
   }
 
 pub fn Function.new(starts: Moment, meals: Set<Text>, take terms: Terms) -> Function {
   claim result.starts == starts and result.menu == meals.keys() and result.terms == terms
+  claim result.schedule == Schedule(terms)
   claim rules.is_blank(result)
 
   menu = meals.keys()
   agreed = HeadCount.nobody(menu)
-  Function { starts, menu, terms, agreed, guarantee: Guarantee(), revisions: Revisions() }
+  schedule = Schedule(terms)
+  Function { starts, menu, terms, schedule, agreed, guarantee: Guarantee(), revisions: Revisions() }
 }
 
-fn Function.period(self, at: Moment) -> Cutoff? { @terms.cutoff_at(@starts - at) }
-fn Function.is_late(self, at: Moment) -> Bool { @terms.needs_consent(@starts - at) }
+fn Function.period(self, at: Moment) -> TimedCutoff? { @schedule.cutoff_at(@starts - at) }
+fn Function.is_late(self, at: Moment) -> Bool { @schedule.needs_consent(@starts - at) }
 pub fn Function.has_started(self, at: Moment) -> Bool { at > @starts }
 
 pub fn Function.numbers(self) -> Numbers {
@@ -84,7 +88,7 @@ pub fn Function.numbers(self) -> Numbers {
 // Returns how far a count that's sent at this time could lower the guarantee. That's 0 after the
 // start or before the latest count or answer, when a count would be refused.
 pub fn Function.reduction_available(self, at: Moment) -> Guests {
-  spec available = @guarantee.reduction_available(@terms.cutoff_at(@starts - at))
+  spec available = @guarantee.reduction_available(@schedule.cutoff_at(@starts - at))
 
   claim never panics
   claim result == if rules.is_in_time(self, at) { available } else { 0 }

@@ -2,11 +2,12 @@
 //
 // A period runs from one cutoff to the next. It's named by the cutoff that opens it, and the period
 // before the first cutoff by none.
-import ./terms { Cutoff, Guests }
+import ./schedule { TimedCutoff }
+import ./terms { Guests }
 
 pub type Guarantee {
   pub readonly guests: Guests = 0,
-  pub readonly period: Cutoff? = none,  // The period of the latest move.
+  pub readonly period: TimedCutoff? = none,  // The period of the latest move.
   allowance_left: Guests = 0,
   // The value that the guarantee had when that period opened, and each value since.
   history: ProofOnly<List<Guests>> = proof_only([0]),
@@ -28,14 +29,14 @@ spec fn total_fall(history: [Guests]) -> Int {
 }
 
 // Going back to an earlier period would grant its allowance a second time.
-pub spec fn is_same_or_later(period: Cutoff?, previous: Cutoff?) -> Bool {
+pub spec fn is_same_or_later(period: TimedCutoff?, previous: TimedCutoff?) -> Bool {
   earlier = previous else return true
-  period is some(later) and (later == earlier or later.hours_before < earlier.hours_before)
+  period is some(later) and (later == earlier or later.lead < earlier.lead)
 }
 
 internal fn Guarantee.new() -> Guarantee { Guarantee {} }
 
-internal fn Guarantee.reduction_available(self, period: Cutoff?) -> Guests {
+internal fn Guarantee.reduction_available(self, period: TimedCutoff?) -> Guests {
   claim result <= @guests
   claim if period is none { result == @guests }
   claim if period is some(cutoff) and cutoff.allowance_percent == 0 { result == 0 }
@@ -45,7 +46,7 @@ internal fn Guarantee.reduction_available(self, period: Cutoff?) -> Guests {
 }
 
 // Rises to `wanted`, or falls as near to it as the allowance lets it.
-internal fn Guarantee.move_toward(edit self, wanted: Guests, period: Cutoff?) {
+internal fn Guarantee.move_toward(edit self, wanted: Guests, period: TimedCutoff?) {
   proved require is_same_or_later(period, @period)
   claim @guests == max(wanted, old @guests - (old self).reduction_available(period))
   claim @period == period

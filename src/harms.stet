@@ -3,13 +3,13 @@
 import ./event { Entry }
 import ./numbers { Numbers }
 import ./revisions { Revision }
+import ./schedule { Schedule }
 import ./status { Status }
-import ./terms { Terms }
 
-pub spec fn is_harmless(shown: Status, terms: Terms, log: [Entry], as_of: Moment) -> Bool {
+pub spec fn is_harmless(shown: Status, schedule: Schedule, log: [Entry], as_of: Moment) -> Bool {
   opaque
 
-  has_no_hidden_revision(shown, log, as_of) and has_no_forced_increase(shown, terms, log)
+  has_no_hidden_revision(shown, log, as_of) and has_no_forced_increase(shown, schedule, log)
 }
 
 // A department is never left unaware of a revision.
@@ -39,9 +39,9 @@ pub spec fn was_acknowledged(
 }
 
 // A late revision never gives the kitchen more to cook, unless it sent an acceptance at that time.
-pub spec fn has_no_forced_increase(shown: Status, terms: Terms, log: [Entry]) -> Bool {
+pub spec fn has_no_forced_increase(shown: Status, schedule: Schedule, log: [Entry]) -> Bool {
   every i, revision in shown.revisions {
-    if terms.needs_consent(shown.starts - revision.at) and is_rise(shown.revisions, i) {
+    if schedule.needs_consent(shown.starts - revision.at) and is_rise(shown.revisions, i) {
       was_accepted(log, shown.name, revision.at)
     }
   }

@@ -83,8 +83,8 @@ pub spec fn took_count(
   asked: HeadCount,
 ) -> Bool {
   time_left = before.starts - at
-  available = before.guarantee.reduction_available(before.terms.cutoff_at(time_left))
-  has_to_wait = before.terms.needs_consent(time_left)
+  available = before.guarantee.reduction_available(before.schedule.cutoff_at(time_left))
+  has_to_wait = before.schedule.needs_consent(time_left)
     and is_increase(asked, before.guarantee.guests, before.agreed)
 
   (if has_to_wait {
@@ -164,7 +164,7 @@ pub spec fn spent_allowance(before: Function, after: Function) -> Bool {
 }
 
 pub spec fn has_same_plan(a: Function, b: Function) -> Bool {
-  a.starts == b.starts and a.menu == b.menu and a.terms == b.terms
+  a.starts == b.starts and a.menu == b.menu and a.terms == b.terms and a.schedule == b.schedule
 }
 
 pub spec fn only_issued(before: Function, after: Function) -> Bool {

@@ -3,11 +3,16 @@ import time { Date }
 import ./calendar { Calendar, Holidays }
 import ./head_count { HeadCount }
 import ./local_time { TimeZone }
+import ./schedule { TimedCutoff }
 import ./terms { Cutoff, Guests, Terms }
 
 pub const ten_percent = Cutoff { hours_before: 336, allowance_percent: 10 }
 pub const five_percent = Cutoff { hours_before: 168, allowance_percent: 5 }
 pub const rise_only = Cutoff { hours_before: 48, allowance_percent: 0 }
+
+pub fn timed(cutoff: Cutoff) -> TimedCutoff {
+  TimedCutoff { lead: 1h * cutoff.hours_before, allowance_percent: cutoff.allowance_percent }
+}
 
 // From 72 to 48 hours before, increases need consent while reductions are still allowed.
 pub const hotel_terms = Terms {

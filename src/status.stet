@@ -20,7 +20,7 @@ pub type Consent = nothing_awaited | awaiting(Request) | lapsed(Request)
 pub data Backlog { department: Text, revision_numbers: List<Int> }
 
 pub spec fn Status.describes(self, state: Function, departments: [Text], at: Moment) -> Bool {
-  available = state.guarantee.reduction_available(state.terms.cutoff_at(state.starts - at))
+  available = state.guarantee.reduction_available(state.schedule.cutoff_at(state.starts - at))
   @starts == state.starts
     and @numbers.are_for(state.agreed, state.guarantee.guests, state.terms)
     and @reduction_available == (if at <= state.starts { available } else { 0 })

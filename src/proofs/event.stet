@@ -56,7 +56,7 @@ proof fn has_one_outcome(
   require rules.took(a, next_a, entry), rules.took(b, next_b, entry)
   claim rules.is_same_but_for_acknowledgments(next_a, next_b)
 
-  period = a.terms.cutoff_at(a.starts - entry.at)
+  period = a.schedule.cutoff_at(a.starts - entry.at)
   prove a.guarantee.period == b.guarantee.period
   prove a.guarantee.reduction_available(period) == b.guarantee.reduction_available(period)
   prove next_a.agreed == next_b.agreed
@@ -82,7 +82,7 @@ spec fn are_acknowledgments_logged(
 
 spec fn are_rises_logged(name: Str, state: Function, log: [Entry]) -> Bool {
   every i, revision in state.revisions.issued {
-    if state.terms.needs_consent(state.starts - revision.at)
+    if state.schedule.needs_consent(state.starts - revision.at)
         and harms.is_rise(state.revisions.issued, i) {
       harms.was_accepted(log, name, revision.at)
     }
@@ -105,7 +105,7 @@ proof fn stays_explained(
 proof fn log_explains(start: Event, name: Str, log: [Entry], done: Size, as_of: Moment) {
   require done <= log.size, every _, state in start.functions { rules.is_blank(state) }
   claim if start.after_log_until(log[..done], as_of).functions.get(name) is some(state) {
-    is_explained(name, state, log, as_of) and start.functions.get(name)?.terms == state.terms
+    is_explained(name, state, log, as_of) and start.functions.get(name)?.schedule == state.schedule
   }
 
   if done > 0 {
@@ -127,7 +127,7 @@ proof fn status_is_harmless(
   as_of: Moment,
 ) {
   require shown.describes(state, departments, as_of), is_explained(shown.name, state, log, as_of)
-  claim harms.is_harmless(shown, state.terms, log, as_of)
+  claim harms.is_harmless(shown, state.schedule, log, as_of)
 
   prove every owed in shown.unacknowledged {
     seen = state.revisions.acknowledged_by(owed.department)

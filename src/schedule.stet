@@ -1,0 +1,58 @@
+// When the deadlines in the terms fall for one function.
+//
+// Each is kept as its lead, the time from it to the start, since `hours_before` can reach further
+// back than a Moment does.
+import ./terms { Guests, Percent, Terms }
+
+pub data TimedCutoff { lead: Duration, allowance_percent: Percent }
+
+pub type Schedule { pub readonly cutoffs: List<TimedCutoff>, pub readonly consent_lead: Duration }
+  // Each cutoff is later than those before it, and allows no more.
+  claim every i, later in @cutoffs {
+    every j in 0..i {
+      later.lead < @cutoffs[j].lead and later.allowance_percent <= @cutoffs[j].allowance_percent
+    }
+  }
+
+internal fn Schedule.new(terms: Terms) -> Schedule {
+  cutoffs = terms.cutoffs.map(cutoff => {
+    TimedCutoff { lead: 1h * cutoff.hours_before, allowance_percent: cutoff.allowance_percent }
+  })
+
+  Schedule { cutoffs, consent_lead: 1h * terms.consent_hours_before }
+}
+
+// The deadline itself is still in time.
+fn has_passed(lead: Duration, time_left: Duration) -> Bool { time_left < lead }
+
+// Returns the cutoff that's in force, or none before the first.
+pub fn Schedule.cutoff_at(self, time_left: Duration) -> TimedCutoff? {
+  claim (result is none) == every cutoff in @cutoffs { time_left >= cutoff.lead }
+  claim if result is some(found) { @cutoffs.has(found) and time_left < found.lead }
+
+  // No cutoff that has passed is later or stricter.
+  claim if result is some(found) {
+    every cutoff in @cutoffs {
+      if time_left < cutoff.lead {
+        found.lead <= cutoff.lead and found.allowance_percent <= cutoff.allowance_percent
+      }
+    }
+  }
+
+  @cutoffs.last_where(cutoff => has_passed(cutoff.lead, time_left))
+}
+
+pub fn Schedule.needs_consent(self, time_left: Duration) -> Bool {
+  claim result == (time_left < @consent_lead)
+
+  has_passed(@consent_lead, time_left)
+}
+
+// Returns how far a guarantee that stood at `opening` at this cutoff can fall before the next.
+pub fn TimedCutoff.allowance(self, opening: Guests) -> Guests {
+  // It's the most whole guests that fit in the percentage.
+  claim result * 10_000 <= opening * @allowance_percent.units < (result + 1) * 10_000
+  claim result <= opening
+
+  opening.mul_div(@allowance_percent.units, 10_000, :floor) else never
+}
