@@ -22,8 +22,11 @@ pub type FunctionPlan = event.FunctionPlan
 pub type Terms = terms.Terms
 pub type Cutoffs = terms.Cutoffs
 pub type Cutoff = terms.Cutoff
+pub type Deadline = terms.Deadline
 pub type Guests = terms.Guests
 pub type Hours = terms.Hours
+pub type BusinessDays = calendar.BusinessDays
+pub type ClockTime = local_time.ClockTime
 pub type Percent = terms.Percent
 
 // The hotel's calendar.

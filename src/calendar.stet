@@ -1,6 +1,6 @@
 // The hotel's time zone, and the days on which it does business.
 import time { Date, DayNumber }
-import ./local_time { Day, TimeZone }
+import ./local_time { ClockTime, Day, TimeZone }
 
 pub data Calendar {
   zone: TimeZone,
@@ -33,8 +33,13 @@ fn Calendar.is_business_day(self, day: Day) -> Bool {
   not (DayNumber.of(day) is some(number) and @holidays.dates.has(Date.from_day_number(number)))
 }
 
+// Returns the moment that's meant by "by noon, three business days before".
+internal fn Calendar.deadline(self, starts: Moment, count: BusinessDays, by: ClockTime) -> Moment {
+  @zone.moment_of(@count_back(@zone.day_of(starts), count), by)
+}
+
 // Returns the business day that's `count` of them before `start`, which itself never counts.
-internal fn Calendar.count_back(self, start: Day, count: BusinessDays) -> Day {
+fn Calendar.count_back(self, start: Day, count: BusinessDays) -> Day {
   var day = start
   for _ in 0..count { day = @previous_business_day(day) }
   day

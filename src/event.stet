@@ -17,11 +17,18 @@ pub data Plan {
   departments: Set<Text>,
   functions: Map<Text, FunctionPlan>,
 }
+  where calendar is not none or not needs_calendar(terms, functions),
+    "must have a calendar, since some of its terms count business days"
 
 pub data FunctionPlan {
   starts: Moment,
   menu: Set<Text> = Set(),
   terms: Terms? = none,  // These replace the plan's altogether.
+}
+
+fn needs_calendar(usual: Terms, functions: Map<Text, FunctionPlan>) -> Bool {
+  usual.needs_calendar()
+    or any _, planned in functions { planned.terms is some(own) and own.needs_calendar() }
 }
 
 pub data Entry { at: Moment, function: Text, action: Action }
@@ -124,7 +131,7 @@ spec fn Event.follows(self, plan: Plan) -> Bool {
         and state.starts == planned.starts
         and state.menu == planned.menu.keys()
         and state.terms == (planned.terms else plan.terms)
-        and state.schedule == Schedule(state.terms)
+        and state.schedule == Schedule(state.terms, planned.starts, plan.calendar)
     }
 }
 
@@ -134,7 +141,8 @@ fn Event.new(plan: Plan) -> Event {
 
   var functions = Map<Text, Function>()
   for name, planned in plan.functions {
-    functions[name] = Function(planned.starts, planned.menu, planned.terms else plan.terms)
+    functions[name] =
+      Function(planned.starts, planned.menu, planned.terms else plan.terms, plan.calendar)
   }
 
   Event { departments: plan.departments, functions }

@@ -1,4 +1,5 @@
 // One function of an event, such as a lunch or a reception, as its counts and answers arrive.
+import ./calendar { Calendar }
 import ./guarantee { Guarantee }
 import ./harms
 import ./head_count { HeadCount }
@@ -63,14 +64,20 @@ pub type Function {
     }
   }
 
-pub fn Function.new(starts: Moment, meals: Set<Text>, take terms: Terms) -> Function {
+pub fn Function.new(
+  starts: Moment,
+  meals: Set<Text>,
+  take terms: Terms,
+  calendar: Calendar? = none,
+) -> Function {
+  require calendar is not none or not terms.needs_calendar(), "business days need a calendar"
   claim result.starts == starts and result.menu == meals.keys() and result.terms == terms
-  claim result.schedule == Schedule(terms)
+  claim result.schedule == Schedule(terms, starts, calendar)
   claim rules.is_blank(result)
 
   menu = meals.keys()
   agreed = HeadCount.nobody(menu)
-  schedule = Schedule(terms)
+  schedule = Schedule(terms, starts, calendar)
   Function { starts, menu, terms, schedule, agreed, guarantee: Guarantee(), revisions: Revisions() }
 }
 

@@ -56,7 +56,7 @@ table Mistake       | right: Str        | wrong: Str                    | messag
   misspelled        | `"meals"`         | `"meal"`                      | "meal isn't allowed here"
   null_meals        | `"guests": 80`    | `"guests": 80, "meals": null` | "is null"
   negative          | ": 200"           | ": -1"                        | "must be at least 0"
-  loosening         | ": 5\}"           | ": 15\}"                      | "allow no more than it"
+  loosening         | ": 5\}"           | ": 15\}"                      | "must each allow no more"
   over_100_percent  | "2.5"             | "101"                         | "must be 0 to 100"
   repeated_meal     | `"fish", "vegan"` | `"fish", "fish"`              | "appears twice"
   repeated_function | `"Brunch":`       | `"Dinner":`                   | "appears twice"
@@ -402,4 +402,79 @@ test "an invalid calendar's message names the field" with scenarios {
 test "a weekend can't be the whole week" with scenarios {
   input = with_calendar(demo, `"zone": "UTC", "weekend": ` + whole_week)
   expect_invalid(input, `calendar.weekend": can't have all seven days`)
+}
+
+// Returns a file in which the plan's terms are used by no function.
+fn lunch_file(plan_terms: Str, own_terms: Str) -> Text {
+  lunch = `{"starts": "2027-06-14T12:00:00-04:00", "terms": ` + own_terms + "}"
+  event_file(
+    `"terms": ` + plan_terms + `, "departments": [], "functions": {"Lunch": ` + lunch + "}",
+    [],
+  )
+}
+
+fn terms_with(cutoffs: Str, consent: Str = `"consent_hours_before": 72`) -> Text {
+  `{"cutoffs": [` + cutoffs + "], " + consent + "}"
+}
+
+fn expect_invalid_terms(terms: Str, message: Str) {
+  input = each(lunch_file(terms, terms_with("")), lunch_file(terms_with(""), terms))
+  expect_invalid(with_calendar(input, new_york), message)
+}
+
+const new_york = `"zone": "America/New_York", "holidays": ["2027-05-31"]`
+const noon_consent = `"consent_business_days_before": 3, "consent_by": "12:00"`
+
+const contract_cutoffs = `
+  {"business_days_before": 10, "by": "17:00", "allowance_percent": 10},
+  {"business_days_before": 3, "by": "12:00", "allowance_percent": 0}
+  `
+
+const contract = terms_with(contract_cutoffs, noon_consent)
+
+test "business days need a calendar, even in terms that no function uses" with scenarios {
+  terms = each(contract, terms_with(contract_cutoffs), terms_with("", noon_consent))
+  input = each(lunch_file(terms_with(""), terms), lunch_file(terms, terms_with("")))
+  expect_invalid(input, "must have a calendar")
+}
+
+test "an invalid cutoff's message names the field" with scenarios {
+  neither = `cutoffs[0]": must have either hours_before, or both business_days_before and by`
+  (fields, message) = each(
+    (`"business_days_before": 0, "by": "12:00",`, `business_days_before": must be 1 to 365`),
+    (`"business_days_before": 366, "by": "12:00",`, `business_days_before": must be 1 to 365`),
+    (`"business_days_before": 3, "by": "12:00:00",`, `by": must be a time as HH:MM`),
+    (`"hours_before": 72, "business_days_before": 3, "by": "12:00",`, neither),
+    (`"hours_before": 72, "business_days_before": 3,`, neither),
+    (`"hours_before": 72, "by": "12:00",`, neither),
+    (`"business_days_before": 3,`, neither),
+    (`"by": "12:00",`, neither),
+    (`"hours_before": null,`, neither),
+    ("", neither),
+  )
+
+  expect_invalid_terms(terms_with(`{` + fields + `"allowance_percent": 5}`), message)
+}
+
+test "an invalid deadline for consent has its field named" with scenarios {
+  neither = "either consent_hours_before, or both consent_business_days_before and consent_by"
+  (fields, message) = each(
+    (noon_consent.replace("3", "0"), `consent_business_days_before": must be 1 to 365`),
+    (noon_consent.replace("12", "24"), `consent_by": must be a time as HH:MM`),
+    (noon_consent + `, "consent_hours_before": 72`, neither),
+    (`"consent_business_days_before": 3`, neither),
+    (`"consent_by": "12:00"`, neither),
+    (`"overset_percent": 5`, neither),
+  )
+
+  expect_invalid_terms(terms_with("", fields), message)
+}
+
+test "a cutoff in hours doesn't hide business days that are out of order" with scenarios {
+  cutoffs = `
+    {"business_days_before": 3, "by": "12:00", "allowance_percent": 10},
+    {"hours_before": 96, "allowance_percent": 5},
+    {"business_days_before": 5, "by": "12:00", "allowance_percent": 0}
+    `
+  expect_invalid_terms(terms_with(cutoffs.replace("\n", " ")), `cutoffs": must each be later`)
 }

@@ -47,7 +47,7 @@ pub fn Model.prepare(self, guarantee: Int) -> Int {
 pub fn Model.available(self, at: Moment) -> Int {
   if at > @starts() { return 0 }
   passed = @terms().cutoffs.filter(each => at > @deadline(each.hours_before))
-  cutoff = passed.min_by(each => each.hours_before) else return @guarantee()
+  cutoff = passed.max_by(each => @deadline(each.hours_before)) else return @guarantee()
   opened = @deadline(cutoff.hours_before)
 
   var level = @versions.last_where(version => version.at <= opened)?.guarantee else 0
@@ -140,7 +140,9 @@ fn Model.objections_to(self, entry: Entry) -> List<Refusal> {
 
 fn Model.terms(self) -> Terms { @plan.functions[@name].terms else @plan.terms }
 
-fn Model.deadline(self, hours_before: Int) -> Moment { @starts() - 1h * hours_before }
+fn Model.deadline(self, hours_before: Size?) -> Moment {
+  @starts() - 1h * (hours_before else panic("the model only knows hours"))
+}
 
 fn Model.meals_of(self, count: Count) -> Map<Text, Int> {
   if count.meals is some(given) { return Map.of_pairs(given.map((meal, n) => (meal, Int(n)))) }

@@ -1,17 +1,22 @@
 // Values that the tests of several modules share.
 import time { Date }
-import ./calendar { Calendar, Holidays }
+import ./calendar { BusinessDays, Calendar, Holidays }
 import ./head_count { HeadCount }
-import ./local_time { TimeZone }
+import ./local_time { ClockTime, TimeZone }
 import ./schedule { TimedCutoff }
-import ./terms { Cutoff, Guests, Terms }
+import ./terms { Cutoff, Guests, Percent, Terms }
 
 pub const ten_percent = Cutoff { hours_before: 336, allowance_percent: 10 }
 pub const five_percent = Cutoff { hours_before: 168, allowance_percent: 5 }
 pub const rise_only = Cutoff { hours_before: 48, allowance_percent: 0 }
 
 pub fn timed(cutoff: Cutoff) -> TimedCutoff {
-  TimedCutoff { lead: 1h * cutoff.hours_before, allowance_percent: cutoff.allowance_percent }
+  hours = cutoff.hours_before else panic("the samples are in hours")
+  TimedCutoff { lead: 1h * hours, allowance_percent: cutoff.allowance_percent }
+}
+
+pub fn in_days(days: BusinessDays, hour: time.Hour, allowance_percent: Percent) -> Cutoff {
+  Cutoff { business_days_before: days, by: ClockTime { hour }, allowance_percent }
 }
 
 // From 72 to 48 hours before, increases need consent while reductions are still allowed.

@@ -2,11 +2,15 @@
 //
 // Each is kept as its lead, the time from it to the start, since `hours_before` can reach further
 // back than a Moment does.
-import ./terms { Guests, Percent, Terms }
+import ./calendar { Calendar }
+import ./terms { Deadline, Guests, Percent, Terms }
 
 pub data TimedCutoff { lead: Duration, allowance_percent: Percent }
 
-pub type Schedule { pub readonly cutoffs: List<TimedCutoff>, pub readonly consent_lead: Duration }
+pub type Schedule {
+  pub readonly cutoffs: List<TimedCutoff>,  // Those that aren't ignored.
+  pub readonly consent_lead: Duration,
+}
   // Each cutoff is later than those before it, and allows no more.
   claim every i, later in @cutoffs {
     every j in 0..i {
@@ -14,12 +18,38 @@ pub type Schedule { pub readonly cutoffs: List<TimedCutoff>, pub readonly consen
     }
   }
 
-internal fn Schedule.new(terms: Terms) -> Schedule {
-  cutoffs = terms.cutoffs.map(cutoff => {
-    TimedCutoff { lead: 1h * cutoff.hours_before, allowance_percent: cutoff.allowance_percent }
+internal fn Schedule.new(terms: Terms, starts: Moment, hotel: Calendar?) -> Schedule {
+  proved require hotel is not none or not terms.needs_calendar()
+
+  listed = terms.cutoffs.map(cutoff => TimedCutoff {
+    lead: lead_of(cutoff.deadline(), starts, hotel),
+    allowance_percent: cutoff.allowance_percent,
   })
 
-  Schedule { cutoffs, consent_lead: 1h * terms.consent_hours_before }
+  Schedule {
+    cutoffs: without_ignored(listed),
+    consent_lead: lead_of(terms.consent_deadline(), starts, hotel),
+  }
+}
+
+fn lead_of(deadline: Deadline, starts: Moment, hotel: Calendar?) -> Duration {
+  proved require hotel is not none or deadline is :hours(_)
+
+  match deadline {
+    :hours(count) => 1h * count
+    :business_days(count, by) => starts - (hotel else never).deadline(starts, count, by)
+  }
+}
+
+// A cutoff is ignored if any that's listed after it falls at the same moment or earlier.
+fn without_ignored(listed: [TimedCutoff]) -> List<TimedCutoff> {
+  var kept = List<TimedCutoff>()
+  for cutoff in listed {
+    while kept.last() is some(last) and last.lead <= cutoff.lead { _ = kept.pop() }
+    kept.push(cutoff)
+  }
+
+  kept
 }
 
 // The deadline itself is still in time.
