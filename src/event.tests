@@ -152,9 +152,11 @@ test "a replay agrees with the plain model in every period" (seed: u32) {
   expect_agreement(wedding(), log, hours.map(lead => dinner_time - 1h * lead))
 }
 
-test "a replay agrees with the plain model for any terms, functions and menus" (seed: u32) {
+test "a replay agrees with the plain model for any calendar, terms, functions and menus" (
+  seed: u32,
+) {
   var rng = random.new(seed)
-  plan = random_events.plan(edit rng)
+  plan = random_events.plan(edit rng, has_calendar: each(false, true))
   log = random_events.log(edit rng, plan)
   var times: List<Moment> = [dinner_time + 900_000h]
   for offset in [-1us, 0us, 0us, 1us] { times.push(log[rng.below(log.size)].at + offset) }

@@ -1,8 +1,12 @@
 // A plain version of the rules in SPEC.md and NOTES.md, for any plan. It reads the library's input
 // types, and calls none of its functions.
+import tzdata
+import zone
+import ./calendar { BusinessDays }
 import ./event { Count, Entry, Plan }
+import ./local_time { ClockTime }
 import ./refusal { Refusal }
-import ./terms { Terms }
+import ./terms { Hours, Percent, Terms }
 
 pub data Order { guests: Int, meals: List<(Text, Int)> }
 pub data Version { at: Moment, guarantee: Int, order: Order }
@@ -46,12 +50,11 @@ pub fn Model.prepare(self, guarantee: Int) -> Int {
 // Adds up the period's falls afresh, where the library keeps a running allowance.
 pub fn Model.available(self, at: Moment) -> Int {
   if at > @starts() { return 0 }
-  passed = @terms().cutoffs.filter(each => at > @deadline(each.hours_before))
-  cutoff = passed.max_by(each => @deadline(each.hours_before)) else return @guarantee()
-  opened = @deadline(cutoff.hours_before)
+  passed = @cutoffs().filter(each => at > each.0)
+  (opened, percent) = passed.max_by(each => each.0) else return @guarantee()
 
   var level = @versions.last_where(version => version.at <= opened)?.guarantee else 0
-  var left = level * cutoff.allowance_percent.units / 10_000
+  var left = level * percent.units / 10_000
   for version in @versions.filter(each => each.at > opened) {
     if version.guarantee < level { left -= level - version.guarantee }
     level = version.guarantee
@@ -71,7 +74,7 @@ pub fn Model.apply(edit self, entry: Entry) {
   match entry.action {
     :count(count) => {
       asked = @order_for(count.guests, @meals_of(count))
-      is_late = entry.at > @deadline(@terms().consent_hours_before)
+      is_late = entry.at > @consent_deadline()
       order = if is_late { @granted_without_consent(asked) } else { asked }
       @bind(entry.at, max(order.guests, @guarantee() - @available(entry.at)), order)
       @waiting = if order == asked {
@@ -140,8 +143,45 @@ fn Model.objections_to(self, entry: Entry) -> List<Refusal> {
 
 fn Model.terms(self) -> Terms { @plan.functions[@name].terms else @plan.terms }
 
-fn Model.deadline(self, hours_before: Size?) -> Moment {
-  @starts() - 1h * (hours_before else panic("the model only knows hours"))
+// Returns the time and the allowance of each cutoff that isn't ignored.
+pub fn Model.cutoffs(self) -> List<(Moment, Percent)> {
+  listed = @terms().cutoffs.map(each => {
+    (@deadline(each.hours_before, each.business_days_before, each.by), each.allowance_percent)
+  })
+
+  var kept = List<(Moment, Percent)>()
+  for i, cutoff in listed {
+    if not listed[i + 1..].any(after => after.0 <= cutoff.0) { kept.push(cutoff) }
+  }
+
+  kept
+}
+
+pub fn Model.consent_deadline(self) -> Moment {
+  given = @terms()
+  @deadline(given.consent_hours_before, given.consent_business_days_before, given.consent_by)
+}
+
+fn Model.deadline(self, hours: Hours?, days: BusinessDays?, clock: ClockTime?) -> Moment {
+  if hours is some(count) { return @starts() - 1h * count }
+
+  (some(hotel), some(count), some(by)) =
+    (@plan.calendar, days, clock) else panic("the plan is valid")
+  rules = tzdata.load(hotel.zone.name) else panic("the zone is known")
+  weekend = hotel.weekend.map(weekday => weekday.name)
+  var date = rules.to_local(@starts()).date, counted = 0
+  while counted < count {
+    date = date.plus_days(-1) else panic("no test goes back that far")
+    weekday = zone.format("%A", date.start_of_day()).lower_ascii()
+    if not weekend.has(weekday) and not hotel.holidays.dates.has(date) { counted += 1 }
+  }
+
+  // The offset from before any clock change applies, unless the clocks show the time after it.
+  in_utc = date.start_of_day() + 1h * by.hour + 1m * by.minute
+  new_offset = rules.offset_at(in_utc + 48h).seconds
+  at = in_utc - 1s * new_offset
+  if rules.offset_at(at).seconds == new_offset { return at }
+  in_utc - 1s * rules.offset_at(in_utc - 48h).seconds
 }
 
 fn Model.meals_of(self, count: Count) -> Map<Text, Int> {

@@ -1,27 +1,47 @@
-// Random plans and logs. Their times are nearly all multiples of 12 hours from the sample dinner,
-// so that they often tie or fall on a cutoff.
+// Random plans and logs. Their times are nearly all multiples of 12 hours from a function's start,
+// or else on one of its deadlines, so that they often tie.
 import random { Rng }
+import time
+import ./calendar { Calendar, Holidays, Weekday }
 import ./event { Acknowledgment, Action, Count, Entry, FunctionPlan, Plan }
-import ./model
-import ./samples { dinner_time }
+import ./local_time { ClockTime }
+import ./model { Model }
+import ./samples { dinner_time, moment, zone_named }
 import ./terms { Cutoff, Guests, Percent, Terms }
 
 const falling_percents: List<Percent> = [100, 50, 33.33, 10, 5, 2.5, 0.01, 0]
 
-pub fn plan(edit rng: Rng) -> Plan {
+const clock_times: List<ClockTime> = [
+  ClockTime { hour: 0 },
+  ClockTime { hour: 1, minute: 30 },
+  ClockTime { hour: 2, minute: 15 },
+  ClockTime { hour: 12 },
+  ClockTime { hour: 23, minute: 59 },
+]
+
+// Each is a zone, and a local midnight just after its clocks changed.
+const venues: List<(Text, Text)> = [
+  ("America/New_York", "2027-03-15T00:00:00-04:00"),
+  ("America/New_York", "2027-11-08T00:00:00-05:00"),
+  ("America/Nuuk", "2027-03-28T00:00:00-01:00"),
+  ("Australia/Lord_Howe", "2027-04-05T00:00:00+10:30"),
+  ("Pacific/Apia", "2011-12-31T00:00:00+14:00"),
+]
+
+pub fn plan(edit rng: Rng, has_calendar: Bool) -> Plan {
+  (zone, midnight) = venues[rng.below(venues.size)]
+  opens = if has_calendar { moment(midnight) } else { dinner_time }
+  hotel = if has_calendar { random_calendar(edit rng, zone, opens) } else { none }
+
   var functions = Map<Text, FunctionPlan>()
   for name in some_of(edit rng, ["dinner", "brunch", "tea"]) {
     menu = some_of(edit rng, ["beef", "fish", "vegan", "Beef"])
-    own_terms = if rng.below(3) == 0 { random_terms(edit rng) } else { none }
-    functions[name] = FunctionPlan {
-      starts: dinner_time + 12h * rng.below(8),
-      menu,
-      terms: own_terms,
-    }
+    own_terms = if rng.below(3) == 0 { random_terms(edit rng, has_calendar) } else { none }
+    functions[name] = FunctionPlan { starts: opens + 12h * rng.below(8), menu, terms: own_terms }
   }
 
   departments = some_of(edit rng, ["kitchen", "service", "billing"])
-  Plan { terms: random_terms(edit rng), departments, functions }
+  Plan { calendar: hotel, terms: random_terms(edit rng, has_calendar), departments, functions }
 }
 
 // Shuffles the functions' entries together, with a few for one that isn't in the plan.
@@ -40,17 +60,38 @@ pub fn log(edit rng: Rng, planned: Plan) -> List<Entry> {
   entries
 }
 
-fn random_terms(edit rng: Rng) -> Terms {
+fn random_calendar(edit rng: Rng, zone: Str, around: Moment) -> Calendar {
+  weekend = List.filled_by(rng.below(4), _ => Weekday.all[rng.below(7)])
+  holidays = List.filled_by(rng.below(5), _ => time.date(around - 24h * rng.below(10)))
+  Calendar { zone: zone_named(zone), weekend, holidays: Holidays(holidays) }
+}
+
+fn random_terms(edit rng: Rng, has_calendar: Bool) -> Terms {
   var cutoffs = List<Cutoff>(), hours_before = 12 * rng.below(32), strictness = rng.below(4)
+  var days = 1 + rng.below(8), clock = rng.below(clock_times.size)
   while hours_before >= 0 and strictness < falling_percents.size and rng.below(8) > 0 {
-    cutoffs.push(Cutoff { hours_before, allowance_percent: falling_percents[strictness] })
-    hours_before -= 12 * (1 + rng.below(10))
+    allowance_percent = falling_percents[strictness]
+    if has_calendar and days >= 1 and rng.below(2) == 0 {
+      cutoffs.push(Cutoff { business_days_before: days, by: clock_times[clock], allowance_percent })
+      clock += 1 + rng.below(10)
+      days -= clock / clock_times.size
+      clock %= clock_times.size
+    } else {
+      cutoffs.push(Cutoff { hours_before, allowance_percent })
+      hours_before -= 12 * (1 + rng.below(10))
+    }
+
     strictness += rng.below(4)
   }
 
   consent_hours_before = [0, 24, 72, 168, 360][rng.below(5)]
   overset_percent = falling_percents[rng.below(falling_percents.size)]
-  Terms { cutoffs, consent_hours_before, overset_percent }
+  if not has_calendar or rng.below(2) == 0 {
+    return Terms { cutoffs, consent_hours_before, overset_percent }
+  }
+
+  consent_by = clock_times[rng.below(clock_times.size)]
+  Terms { cutoffs, consent_business_days_before: 1 + rng.below(5), consent_by, overset_percent }
 }
 
 // Walks through every period and past the start. Some times go backward, and ids and revision
@@ -58,10 +99,13 @@ fn random_terms(edit rng: Rng) -> Terms {
 fn entries_for(edit rng: Rng, planned: Plan, name: Str, target: FunctionPlan) -> List<Entry> {
   size = [4, 100, 5000, 1_000_000_000][rng.below(4)]
   departments = planned.departments.keys() + ["spa"]
+  deadlines = deadlines_of(planned, name)
   var entries = List<Entry>(), hours = 384, id = 0
   while hours >= -24 {
     hours -= 12 * [-1, 0, 0, 0, 0, 1, 1, 2][rng.below(8)]
-    var at = target.starts - 1h * hours + 1us * (rng.below(10) / 9)
+    var at = target.starts - 1h * hours
+    if deadlines.first_where(each => at <= each < at + 12h) is some(deadline) { at = deadline }
+    at += 1us * (rng.below(10) / 9)
     action: Action = match rng.below(4) {
       0 | 1 => {
         id += min(rng.below(10), 1)
@@ -82,6 +126,12 @@ fn entries_for(edit rng: Rng, planned: Plan, name: Str, target: FunctionPlan) ->
   }
 
   entries
+}
+
+fn deadlines_of(planned: Plan, name: Str) -> List<Moment> {
+  if not planned.functions.has(name) { return [] }
+  plain = Model { plan: planned, name }
+  plain.cutoffs().map(cutoff => cutoff.0) + [plain.consent_deadline()]
 }
 
 // Most counts are near `size`, so that several falls share an allowance, and some are far from it.
@@ -108,9 +158,10 @@ fn some_of(edit rng: Rng, take names: List<Text>) -> Set<Text> {
 
 // If nearly every entry were refused, agreeing with the model would show very little.
 test "random logs have plenty of each action that's taken" {
+  has_calendar = each(false, true)
   var rng = random.new(1), taken = List<Action>()
   for _ in 0..40 {
-    planned = plan(edit rng)
+    planned = plan(edit rng, has_calendar)
     entries = log(edit rng, planned)
     for i, reasons in model.objections(planned, entries) {
       if reasons.is_empty() { taken.push(entries[i].action) }
