@@ -45,6 +45,8 @@ pub type Refusal = refusal.Refusal
 
 // How a function stands.
 pub type Status = status.Status
+pub type NextCutoff = function.NextCutoff
+pub type ConsentNeeded = function.ConsentNeeded
 pub type Consent = status.Consent
 pub type Backlog = status.Backlog
 pub type Numbers = numbers.Numbers

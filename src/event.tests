@@ -102,6 +102,12 @@ fn expect_status(actual: Status, plain: Model, as_of: Moment) {
   expect actual.starts == plain.starts()
   expect_numbers(actual.numbers, plain, plain.guarantee(), plain.order())
   expect actual.reduction_available == plain.available(as_of)
+  expect actual.consent_needed == plain.consent_needed(as_of)
+  expect actual.next_cutoff?.at == plain.next_cutoff(as_of)
+  if actual.next_cutoff is some(next) {
+    expect next.reduction_available == plain.available(next.at + 1us)
+  }
+
   expect actual.revisions.map(each => each.at) == plain.versions.map(each => each.at)
   for i, version in plain.versions {
     expect_numbers(actual.revisions[i].numbers, plain, version.guarantee, version.order)

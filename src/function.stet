@@ -13,6 +13,11 @@ import ./terms { Guests, Terms }
 // A late count that has an increase, and so waits for the kitchen's answer.
 pub data Request { id: Text, at: Moment, count: HeadCount }
 
+// The reduction is what would be available just after the cutoff, if nothing more were entered.
+pub data NextCutoff { at: Moment, reduction_available: Guests }
+
+pub type ConsentNeeded = after(Moment) | now
+
 pub type Function {
   pub readonly starts: Moment,
   pub readonly menu: List<Text>,
@@ -102,6 +107,22 @@ pub fn Function.reduction_available(self, at: Moment) -> Guests {
 
   @check_time(at) catch _ { return 0 }
   @guarantee.reduction_available(@period(at))
+}
+
+// Returns the first cutoff that hasn't passed and isn't ignored, if it's before the start.
+pub fn Function.next_cutoff(self, at: Moment) -> NextCutoff? {
+  cutoff = try @schedule.cutoff_ahead(@starts - at)
+  if cutoff.lead <= 0s { return none }
+
+  deadline = @starts - cutoff.lead
+  NextCutoff { at: deadline, reduction_available: @reduction_available(deadline + 1us) }
+}
+
+// Returns when an increase needs consent. That's none once the function has started, or if the
+// deadline isn't before the start.
+pub fn Function.consent_needed(self, at: Moment) -> ConsentNeeded? {
+  if @has_started(at) or @schedule.consent_lead <= 0s { return none }
+  if @is_late(at) { :now } else { :after(@starts - @schedule.consent_lead) }
 }
 
 fn Function.check_time(self, at: Moment) {

@@ -1,4 +1,9 @@
-import ./samples { diners, dinner_menu, dinner_time, hotel_terms, meals }
+import random
+import ./local_time { ClockTime }
+import ./random_events
+import ./samples {
+  diners, dinner_menu, dinner_time, hotel_terms, in_days, meals, moment, zone_named,
+}
 
 // Returns a dinner for 100 guests, of whom 60 chose beef and 30 fish before any cutoff.
 fn booked_dinner() -> Function {
@@ -169,4 +174,66 @@ test "an acknowledgment that's dated far in the future doesn't block later count
   dinner.acknowledge(dinner_time + 900_000h, "kitchen", 1)
   dinner.submit(dinner_time - 300h, "fewer", 95, meals(60, 30))
   expect dinner.revisions.unacknowledged_by("kitchen").size == 1
+}
+
+test "a deadline is still ahead at its own moment, and none is after the start" {
+  dinner = booked_dinner()
+  expect dinner.next_cutoff(dinner_time - 336h)
+    == NextCutoff { at: dinner_time - 336h, reduction_available: 10 }
+  expect dinner.next_cutoff(dinner_time - 336h + 1us)
+    == NextCutoff { at: dinner_time - 168h, reduction_available: 5 }
+  expect dinner.next_cutoff(dinner_time - 48h + 1us) is none
+
+  expect dinner.consent_needed(dinner_time - 72h) == :after(dinner_time - 72h)
+  expect dinner.consent_needed(dinner_time - 72h + 1us) == :now
+  expect dinner.consent_needed(dinner_time) == :now
+  expect dinner.consent_needed(dinner_time + 1us) is none
+}
+
+// Samoa skipped Friday, December 30, so noon on that day is noon on Saturday.
+test "a deadline that a clock change moves past the start never applies" {
+  by_friday_noon = Terms {
+    cutoffs: [in_days(1, 12, 0)],
+    consent_business_days_before: 1,
+    consent_by: ClockTime { hour: 12 },
+  }
+
+  starts = moment("2011-12-31T09:00:00+14:00")
+  var breakfast =
+    Function(starts, Set(), by_friday_noon, Calendar { zone: zone_named("Pacific/Apia") })
+  expect breakfast.next_cutoff(starts - 100h) is none
+    and breakfast.consent_needed(starts - 100h) is none
+  breakfast.submit(starts, "first", 100)
+  expect breakfast.request is none and breakfast.reduction_available(starts) == 100
+}
+
+fn Function.fall_if_canceled(take self, at: Moment) -> Int {
+  before = @guarantee.guests
+  @submit(at, "cancel", 0)
+  before - @guarantee.guests
+}
+
+fn Function.would_hold_a_rise(take self, at: Moment) -> Bool {
+  @submit(at, "rise", @guarantee.guests + 1)
+  @request is not none
+}
+
+test "a client who goes by the deadlines shown gets what was shown" (seed: u32) {
+  var rng = random.new(seed)
+  plan = random_events.plan(edit rng, has_calendar: true)
+  for _, planned in plan.functions {
+    var state = Function(planned.starts, planned.menu, plan.terms, plan.calendar)
+    for days_left in reverse 0..20 {
+      at = planned.starts - 24h * days_left
+      if rng.below(2) == 0 { state.submit(at, "{days_left}", 900 + rng.below(200)) }
+      if state.next_cutoff(at) is some(next) {
+        expect state.fall_if_canceled(next.at) == state.reduction_available(at)
+        expect state.fall_if_canceled(next.at + 1us) == next.reduction_available
+      }
+
+      if state.consent_needed(at) is some(:after(deadline)) {
+        expect not state.would_hold_a_rise(deadline) and state.would_hold_a_rise(deadline + 1us)
+      }
+    }
+  }
 }

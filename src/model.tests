@@ -4,6 +4,7 @@ import tzdata
 import zone
 import ./calendar { BusinessDays }
 import ./event { Count, Entry, Plan }
+import ./function { ConsentNeeded }
 import ./local_time { ClockTime }
 import ./refusal { Refusal }
 import ./terms { Hours, Percent, Terms }
@@ -61,6 +62,16 @@ pub fn Model.available(self, at: Moment) -> Int {
   }
 
   left
+}
+
+pub fn Model.next_cutoff(self, at: Moment) -> Moment? {
+  @cutoffs().map(each => each.0).filter(deadline => at <= deadline < @starts()).min()
+}
+
+pub fn Model.consent_needed(self, at: Moment) -> ConsentNeeded? {
+  deadline = @consent_deadline()
+  if deadline < at <= @starts() { return :now }
+  if at <= deadline < @starts() { :after(deadline) } else { none }
 }
 
 pub fn Model.unacknowledged(self, department: Str) -> List<Int> {

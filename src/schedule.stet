@@ -72,6 +72,11 @@ pub fn Schedule.cutoff_at(self, time_left: Duration) -> TimedCutoff? {
   @cutoffs.last_where(cutoff => has_passed(cutoff.lead, time_left))
 }
 
+// Returns the first cutoff that hasn't passed.
+pub fn Schedule.cutoff_ahead(self, time_left: Duration) -> TimedCutoff? {
+  @cutoffs.first_where(cutoff => not has_passed(cutoff.lead, time_left))
+}
+
 pub fn Schedule.needs_consent(self, time_left: Duration) -> Bool {
   claim result == (time_left < @consent_lead)
 

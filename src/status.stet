@@ -1,5 +1,5 @@
 // How one function stands at a moment.
-import ./function { Function, Request }
+import ./function { ConsentNeeded, Function, NextCutoff, Request }
 import ./numbers { Numbers }
 import ./revisions { Revision }
 import ./terms { Guests }
@@ -9,6 +9,8 @@ pub data Status {
   starts: Moment,
   numbers: Numbers,
   reduction_available: Guests,
+  next_cutoff: NextCutoff?,
+  consent_needed: ConsentNeeded?,
   consent: Consent,
   revisions: List<Revision>,
   unacknowledged: List<Backlog>,  // One for each department.
@@ -63,6 +65,8 @@ internal fn Status.new(name: Str, state: Function, departments: [Text], at: Mome
     starts: state.starts,
     numbers: state.numbers(),
     reduction_available: state.reduction_available(at),
+    next_cutoff: state.next_cutoff(at),
+    consent_needed: state.consent_needed(at),
     consent,
     revisions: state.revisions.issued,
     unacknowledged: departments.map(department => backlog(state, department)),
