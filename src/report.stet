@@ -22,16 +22,34 @@ fn detail_lines(current: Status, calendar: Calendar?) -> List<Text> {
     "Guaranteed: {binding.guarantee} ({binding.expected} expected)",
     "Cook for: {binding.prepare} ({meals}{binding.unassigned} unassigned)",
     "Reduction available: {current.reduction_available}",
-    match current.consent {
-      :nothing_awaited => "Awaiting consent: nothing"
-      :awaiting(request) => "Awaiting consent: {describe_request(request, binding, calendar)}"
-      :lapsed(request) => "Lapsed without consent: {describe_request(request, binding, calendar)}"
-    },
   ]
+
+  if calendar is not none { lines += deadline_lines(current, calendar) }
+  lines.push(match current.consent {
+    :nothing_awaited => "Awaiting consent: nothing"
+    :awaiting(request) => "Awaiting consent: {describe_request(request, binding, calendar)}"
+    :lapsed(request) => "Lapsed without consent: {describe_request(request, binding, calendar)}"
+  })
 
   behind = current.unacknowledged.filter_map(describe_backlog)
   lines.push("Unacknowledged: {if behind.is_empty() { "nothing" } else { behind.join(", ") }}")
   for row in revision_table(current, calendar).lines() { lines.push("  {row}") }
+  lines
+}
+
+fn deadline_lines(current: Status, calendar: Calendar?) -> List<Text> {
+  var lines = List<Text>()
+  if current.next_cutoff is some(next) {
+    deadline = format_time(next.at, calendar)
+    lines.push("Next cutoff: {deadline}, then {next.reduction_available} available")
+  }
+
+  match current.consent_needed {
+    some(:after(deadline)) => lines.push("Consent needed: after {format_time(deadline, calendar)}")
+    some(:now) => lines.push("Consent needed: now")
+    none => {}
+  }
+
   lines
 }
 
