@@ -74,7 +74,7 @@ pub fn replay(plan: Plan, log: [Entry], as_of: Moment) -> Outcome {
   claim every index: Size { result.refused.has(index) == start.refuses(log, index) }
 
   // The whole log decides what's refused, so that an entry's fate doesn't depend on `as_of`.
-  var whole = Event(plan), so_far = Event(plan), refused = Map<Size, Refusal>()
+  var whole = Event(plan), so_far = copy whole, refused = Map<Size, Refusal>()
   for index, entry in log {
     invariant whole.follows(plan), so_far.follows(plan)
     invariant so_far.is_view_of(whole, as_of)
