@@ -2,6 +2,8 @@
 import time { Date, DayNumber }
 import ./local_time { ClockTime, Day, TimeZone }
 
+part proofs/calendar
+
 pub data Calendar {
   zone: TimeZone,
   weekend: Weekend = [:saturday, :sunday],
@@ -40,13 +42,73 @@ internal fn Calendar.deadline(self, starts: Moment, count: BusinessDays, by: Clo
 
 // Returns the business day that's `count` of them before `start`, which itself never counts.
 fn Calendar.count_back(self, start: Day, count: BusinessDays) -> Day {
+  proved require start >= -(1 << 32)
+  claim never panics
+  claim terminates
+  claim result < start and @is_business_day(result)
+  claim @business_days_between(result, start) == count
+
   var day = start
-  for _ in 0..count { day = @previous_business_day(day) }
+  for done in 0..count {
+    invariant min(start, first_date) - 7 * done <= day <= start
+    invariant done == 0 or (day < start and @is_business_day(day))
+    invariant @business_days_between(day, start) == done
+
+    spec later = day
+    day = @previous_business_day(day)
+    proof skips_closed_days(self, day + 1, later, start)
+  }
+
   day
 }
 
 fn Calendar.previous_business_day(self, start: Day) -> Day {
+  proved require start >= -(1 << 33)
+  claim never panics
+  claim terminates
+  claim min(start, first_date) - 7 <= result < start and @is_business_day(result)
+  claim every skipped in result + 1..start { not @is_business_day(skipped) }
+
+  // However many holidays there are, the search ends within a week of the earliest possible one.
+  spec limit = @open_day_before(min(start, first_date))
+
   var day = start - 1
-  while not @is_business_day(day) { day -= 1 }
+  while not @is_business_day(day) {
+    invariant limit <= day < start
+    invariant every skipped in day + 1..start { not @is_business_day(skipped) }
+    decreases day - limit
+
+    day -= 1
+  }
+
   day
+}
+
+// This counts `first`, and not `end`.
+spec fn Calendar.business_days_between(self, first: Day, end: Day) -> Int {
+  claim result >= 0
+  decreases end - first
+
+  if first >= end { return 0 }
+  @business_days_between(first + 1, end) + if @is_business_day(first) { 1 } else { 0 }
+}
+
+// Adding holidays never moves a deadline to a later date.
+pub proof fn holidays_never_delay(
+  usual: Calendar,
+  closed: Calendar,
+  starts: Moment,
+  count: BusinessDays,
+) {
+  spec start = usual.zone.day_of(starts)
+
+  require closed.weekend == usual.weekend and closed.holidays.dates.has_all(usual.holidays.dates)
+
+  claim closed.count_back(start, count) <= usual.count_back(start, count)
+
+  was = usual.count_back(start, count)
+  now = closed.count_back(start, count)
+  if now > was {
+    has_no_more_business_days(usual, closed, was + 1, now, start)
+  }
 }

@@ -1,3 +1,5 @@
+import random
+import ./random_events
 import ./samples { date, new_york }
 
 fn Calendar.date_before(self, start: Str, count: BusinessDays) -> Text {
@@ -34,4 +36,17 @@ test "counting goes on past years of holidays, and before the year 0" {
   first = date("0000-01-01")  // A Saturday.
   closed = Calendar { ..new_york(), holidays: Holidays(first.through(date("0010-01-01"))) }
   expect closed.count_back(date("0009-06-01").day_number(), 6) == first.day_number() - 8
+}
+
+test "adding a holiday never makes a deadline later" (seed: u32, by: ClockTime) {
+  var rng = random.new(seed)
+  plan = random_events.plan(edit rng, has_calendar: true)
+  var hotel = copy (plan.calendar else panic("it was asked for"))
+  for _, planned in plan.functions {
+    for count in 1..=5 {
+      before = hotel.deadline(planned.starts, count, by)
+      hotel.holidays.dates.add(time.date(planned.starts - 24h * rng.below(10)))
+      expect hotel.deadline(planned.starts, count, by) <= before
+    }
+  }
 }

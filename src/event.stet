@@ -126,13 +126,15 @@ pub fn replay(plan: Plan, log: [Entry], as_of: Moment) -> Outcome {
 spec fn Event.follows(self, plan: Plan) -> Bool {
   @departments == plan.departments
     and @functions.keys() == plan.functions.keys()
-    and every name, state in @functions {
-      plan.functions.get(name) is some(planned)
-        and state.starts == planned.starts
-        and state.menu == planned.menu.keys()
-        and state.terms == (planned.terms else plan.terms)
-        and state.schedule == Schedule(state.terms, planned.starts, plan.calendar)
-    }
+    and every name, state in @functions { is_as_planned(name, state, plan) }
+}
+
+spec fn is_as_planned(name: Str, state: Function, plan: Plan) -> Bool {
+  plan.functions.get(name) is some(planned)
+    and state.starts == planned.starts
+    and state.menu == planned.menu.keys()
+    and state.terms == (planned.terms else plan.terms)
+    and state.schedule == Schedule(planned.terms else plan.terms, planned.starts, plan.calendar)
 }
 
 fn Event.new(plan: Plan) -> Event {
@@ -141,6 +143,8 @@ fn Event.new(plan: Plan) -> Event {
 
   var functions = Map<Text, Function>()
   for name, planned in plan.functions {
+    invariant every done, state in functions { is_as_planned(done, state, plan) }
+
     functions[name] =
       Function(planned.starts, planned.menu, planned.terms else plan.terms, plan.calendar)
   }

@@ -111,6 +111,25 @@ pub fn Function.reduction_available(self, at: Moment) -> Guests {
 
 // Returns the first cutoff that hasn't passed and isn't ignored, if it's before the start.
 pub fn Function.next_cutoff(self, at: Moment) -> NextCutoff? {
+  claim never panics
+  claim (result is not none) == any cutoff in @schedule.cutoffs { 0s < cutoff.lead <= @starts - at }
+  claim if result is some(next) {
+    at <= next.at < @starts
+      and next.reduction_available == @reduction_available(next.at + 1us)
+      and any cutoff in @schedule.cutoffs { cutoff.lead == @starts - next.at }
+  }
+
+  claim if result is some(next) {
+    every cutoff in @schedule.cutoffs { not (@starts - next.at < cutoff.lead <= @starts - at) }
+  }
+
+  // A client who waits until the cutoff that's shown loses none of the reduction that's shown.
+  claim if result is some(next) {
+    every later: Moment {
+      if at <= later <= next.at { @reduction_available(later) >= @reduction_available(at) }
+    }
+  }
+
   cutoff = try @schedule.cutoff_ahead(@starts - at)
   if cutoff.lead <= 0s { return none }
 
@@ -121,6 +140,14 @@ pub fn Function.next_cutoff(self, at: Moment) -> NextCutoff? {
 // Returns when an increase needs consent. That's none once the function has started, or if the
 // deadline isn't before the start.
 pub fn Function.consent_needed(self, at: Moment) -> ConsentNeeded? {
+  claim never panics
+  claim match result {
+    some(:after(deadline)) =>
+      at <= deadline < @starts and @starts - deadline == @schedule.consent_lead
+    some(:now) => 0s <= @starts - at < @schedule.consent_lead
+    none => at > @starts or @schedule.consent_lead <= 0s
+  }
+
   if @has_started(at) or @schedule.consent_lead <= 0s { return none }
   if @is_late(at) { :now } else { :after(@starts - @schedule.consent_lead) }
 }
@@ -178,6 +205,15 @@ pub fn Function.submit(
 
   // The client never has to pay for a rise that they didn't ask for.
   claim @guarantee.guests <= max(guests, old @guarantee.guests)
+
+  // No count waits up to a time that was ever shown as the deadline for consent.
+  claim every asked_at: Moment {
+    if succeeds
+        and (old self).consent_needed(asked_at) is some(:after(deadline))
+        and at <= deadline {
+      @request is none
+    }
+  }
 
   // No count is lost: it's agreed in full, or it's late and waits for the kitchen.
   claim if succeeds {

@@ -11,29 +11,47 @@ pub type Schedule {
   pub readonly cutoffs: List<TimedCutoff>,  // Those that aren't ignored.
   pub readonly consent_lead: Duration,
 }
-  // Each cutoff is later than those before it, and allows no more.
-  claim every i, later in @cutoffs {
-    every j in 0..i {
-      later.lead < @cutoffs[j].lead and later.allowance_percent <= @cutoffs[j].allowance_percent
-    }
-  }
+  claim are_in_time_order(@cutoffs) and never_loosen(@cutoffs)
 
 internal fn Schedule.new(terms: Terms, starts: Moment, hotel: Calendar?) -> Schedule {
   proved require hotel is not none or not terms.needs_calendar()
+  spec listed = timed_cutoffs(terms, starts, hotel)
 
-  listed = terms.cutoffs.map(cutoff => TimedCutoff {
-    lead: lead_of(cutoff.deadline(), starts, hotel),
-    allowance_percent: cutoff.allowance_percent,
-  })
+  claim never panics
+  claim terminates
+  claim result.consent_lead == lead_of(terms.consent_deadline(), starts, hotel)
+  claim are_those_not_ignored(result.cutoffs, listed)
+
+  // Once a cutoff has passed, the one in force is that one, or one that's listed after it.
+  claim every time_left: Duration {
+    result.cutoff_at(time_left) == listed.last_where(cutoff => time_left < cutoff.lead)
+  }
 
   Schedule {
-    cutoffs: without_ignored(listed),
+    cutoffs: without_ignored(timed_cutoffs(terms, starts, hotel)),
     consent_lead: lead_of(terms.consent_deadline(), starts, hotel),
   }
 }
 
+fn timed_cutoffs(terms: Terms, starts: Moment, hotel: Calendar?) -> List<TimedCutoff> {
+  proved require hotel is not none or not terms.needs_calendar()
+  claim result.size == terms.cutoffs.size and never_loosen(result)
+  claim every i, cutoff in terms.cutoffs {
+    result[i].lead == lead_of(cutoff.deadline(), starts, hotel)
+      and result[i].allowance_percent == cutoff.allowance_percent
+  }
+
+  terms.cutoffs.map(cutoff => TimedCutoff {
+    lead: lead_of(cutoff.deadline(), starts, hotel),
+    allowance_percent: cutoff.allowance_percent,
+  })
+}
+
 fn lead_of(deadline: Deadline, starts: Moment, hotel: Calendar?) -> Duration {
   proved require hotel is not none or deadline is :hours(_)
+  claim never panics
+  claim terminates
+  claim if deadline is :hours(count) { result == 1h * count }
 
   match deadline {
     :hours(count) => 1h * count
@@ -42,14 +60,58 @@ fn lead_of(deadline: Deadline, starts: Moment, hotel: Calendar?) -> Duration {
 }
 
 // A cutoff is ignored if any that's listed after it falls at the same moment or earlier.
+spec fn is_ignored(listed: [TimedCutoff], index: Int) -> Bool {
+  listed.get(index) is some(cutoff)
+    and any after in index + 1..listed.size { listed[after].lead >= cutoff.lead }
+}
+
+spec fn are_those_not_ignored(kept: [TimedCutoff], listed: [TimedCutoff]) -> Bool {
+  (every i, cutoff in listed { is_ignored(listed, i) or kept.has(cutoff) })
+    and every cutoff in kept {
+      any i, given in listed { given == cutoff and not is_ignored(listed, i) }
+    }
+}
+
+spec fn never_loosen(cutoffs: [TimedCutoff]) -> Bool {
+  every i, later in cutoffs {
+    every j in 0..i { later.allowance_percent <= cutoffs[j].allowance_percent }
+  }
+}
+
+spec fn are_in_time_order(cutoffs: [TimedCutoff]) -> Bool {
+  every i, later in cutoffs {
+    every j in 0..i { later.lead < cutoffs[j].lead }
+  }
+}
+
 fn without_ignored(listed: [TimedCutoff]) -> List<TimedCutoff> {
+  proved require never_loosen(listed)
+  claim are_those_not_ignored(result, listed)
+  claim are_in_time_order(result) and never_loosen(result)
+
   var kept = List<TimedCutoff>()
-  for cutoff in listed {
-    while kept.last() is some(last) and last.lead <= cutoff.lead { _ = kept.pop() }
+  for done, cutoff in reverse listed {
+    invariant kept.size <= listed.size - done
+    invariant every i in done..listed.size {
+      kept.size > 0 and listed[i].lead <= kept[kept.size - 1].lead
+    }
+
+    invariant every i in done..listed.size { is_ignored(listed, i) or kept.has(listed[i]) }
+    invariant every each in kept {
+      any i in done..listed.size { listed[i] == each and not is_ignored(listed, i) }
+    }
+
+    invariant every i, earlier in kept {
+      every j in 0..i {
+        kept[j].lead < earlier.lead and kept[j].allowance_percent <= earlier.allowance_percent
+      }
+    }
+
+    if kept.last() is some(earliest) and earliest.lead >= cutoff.lead { continue }
     kept.push(cutoff)
   }
 
-  kept
+  kept.reversed()
 }
 
 // The deadline itself is still in time.

@@ -26,6 +26,8 @@ pub spec fn Status.describes(self, state: Function, departments: [Text], at: Mom
   @starts == state.starts
     and @numbers.are_for(state.agreed, state.guarantee.guests, state.terms)
     and @reduction_available == (if at <= state.starts { available } else { 0 })
+    and @next_cutoff == state.next_cutoff(at)
+    and @consent_needed == state.consent_needed(at)
     and @consent.describes(state, at)
     and @revisions == state.revisions.issued
     and @unacknowledged.size == departments.size
