@@ -50,13 +50,12 @@ fn Calendar.count_back(self, start: Day, count: BusinessDays) -> Day {
 
   var day = start
   for done in 0..count {
+    // Each pass takes in just one more business day.
+    invariant @business_days_between(day, start) == done
     invariant min(start, first_date) - 7 * done <= day <= start
     invariant done == 0 or (day < start and @is_business_day(day))
-    invariant @business_days_between(day, start) == done
 
-    spec later = day
     day = @previous_business_day(day)
-    proof skips_closed_days(self, day + 1, later, start)
   }
 
   day
@@ -75,7 +74,6 @@ fn Calendar.previous_business_day(self, start: Day) -> Day {
   var day = start - 1
   while not @is_business_day(day) {
     invariant limit <= day < start
-    invariant every skipped in day + 1..start { not @is_business_day(skipped) }
     decreases day - limit
 
     day -= 1

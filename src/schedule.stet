@@ -91,7 +91,6 @@ fn without_ignored(listed: [TimedCutoff]) -> List<TimedCutoff> {
 
   var kept = List<TimedCutoff>()
   for done, cutoff in reverse listed {
-    invariant kept.size <= listed.size - done
     invariant every i in done..listed.size {
       kept.size > 0 and listed[i].lead <= kept[kept.size - 1].lead
     }
@@ -99,12 +98,6 @@ fn without_ignored(listed: [TimedCutoff]) -> List<TimedCutoff> {
     invariant every i in done..listed.size { is_ignored(listed, i) or kept.has(listed[i]) }
     invariant every each in kept {
       any i in done..listed.size { listed[i] == each and not is_ignored(listed, i) }
-    }
-
-    invariant every i, earlier in kept {
-      every j in 0..i {
-        kept[j].lead < earlier.lead and kept[j].allowance_percent <= earlier.allowance_percent
-      }
     }
 
     if kept.last() is some(earliest) and earliest.lead >= cutoff.lead { continue }

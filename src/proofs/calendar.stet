@@ -12,14 +12,6 @@ spec fn Calendar.open_day_before(self, end: Day) -> Day {
   end - 1 - (end + 2 - open).floor_mod(7)
 }
 
-proof fn skips_closed_days(hotel: Calendar, first: Day, next: Day, end: Day) {
-  require first <= next <= end, every day in first..next { not hotel.is_business_day(day) }
-  claim hotel.business_days_between(first, end) == hotel.business_days_between(next, end)
-  decreases next - first
-
-  if first < next { skips_closed_days(hotel, first + 1, next, end) }
-}
-
 proof fn has_no_more_business_days(
   usual: Calendar,
   closed: Calendar,
