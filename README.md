@@ -2,8 +2,9 @@
 
 A library, with a small command, that replays a client's changing head counts through a hotel's
 tightening cutoffs. For each function of an event, it gives the number guaranteed, the number to
-cook for, the reduction still available, the change that awaits the kitchen's consent, and the
-revisions that each department hasn't acknowledged. NOTES.md has the rules in detail.
+cook for, the reduction still available, the deadlines ahead, the change that awaits the kitchen's
+consent, and the revisions that each department hasn't acknowledged. NOTES.md has the rules in
+detail.
 
 ## The command
 
@@ -28,14 +29,18 @@ written.
 
 ## The input
 
-[demo/wedding.json](demo/wedding.json) shows every part. Times are RFC 3339, with any offset, and are
-printed in UTC. The `plan` has the departments, the functions with their menus, and these terms:
+[demo/wedding.json](demo/wedding.json) shows an event with deadlines in hours. Times are RFC 3339,
+with any offset, and are printed in UTC unless there's a [calendar](#business-days). The `plan` has
+the departments, the functions with their menus, and these terms:
 
 | Term | Meaning |
 |-|-|
 | `cutoffs` | From `hours_before` a function, its guarantee can fall by `allowance_percent` in all, or at 0 only rise. Each cutoff is later than the last, and allows no more. |
 | `consent_hours_before` | From then on, a higher guarantee or more of any meal needs the kitchen's consent. With 0, nothing does. |
 | `overset_percent` | The spare meals to cook on top of the guarantee, which is 0 if it's left out. |
+
+A function may have its own `terms`. They replace the plan's altogether, so an overset that they
+leave out is 0. All terms have to be valid, even those that no function uses.
 
 The `log` lists what happened, in the order it was received. Each entry has one of these actions:
 
@@ -62,6 +67,72 @@ The hotel dates each entry when it receives it, and those dates are trusted. A m
 number is put right by correcting that entry in the log. A second count wouldn't undo it, since
 every fall uses allowance, even one that undoes a rise.
 
+## Business days
+
+[demo/conference.json](demo/conference.json) wants the final count "by noon, three business days
+before":
+
+```json
+{
+  "plan": {
+    "calendar": {"zone": "America/New_York", "holidays": ["2027-05-31"]},
+    "terms": {
+      "cutoffs": [
+        {"business_days_before": 10, "by": "17:00", "allowance_percent": 10},
+        {"business_days_before": 3, "by": "12:00", "allowance_percent": 0}
+      ],
+      "consent_business_days_before": 3,
+      "consent_by": "12:00"
+    },
+    "departments": ["kitchen"],
+    "functions": {
+      "Lunch": {"starts": "2027-06-14T12:00:00-04:00"},
+      "Coffee": {"starts": "2027-06-14T15:00:00-04:00", "terms": {
+        "cutoffs": [{"hours_before": 48, "allowance_percent": 20}], "consent_hours_before": 4
+      }}
+    }
+  },
+  "log": [
+    {"at": "2027-03-01T10:00:00-05:00", "function": "Lunch",
+     "action": {"count": {"id": "a", "guests": 200}}},
+    {"at": "2027-05-29T10:00:00-04:00", "function": "Lunch",
+     "action": {"count": {"id": "b", "guests": 185}}}
+  ]
+}
+```
+
+With `--at 2027-06-01T13:00:00Z`, its report begins:
+
+    As of 2027-06-01T09:00:00-04:00
+
+    Lunch, starting 2027-06-14T12:00:00-04:00
+      Guaranteed: 185 (185 expected)
+      Cook for: 185 (185 unassigned)
+      Reduction available: 5
+      Next cutoff: 2027-06-09T12:00:00-04:00, then 0 available
+      Consent needed: after 2027-06-09T12:00:00-04:00
+
+| In the `calendar` | Meaning |
+|-|-|
+| `zone` | The hotel's IANA time zone. |
+| `weekend` | Up to six weekdays, which are `["saturday", "sunday"]` if it's left out. |
+| `holidays` | Local dates, if there are any. Every other date that's not on the weekend is a business day. |
+
+- With a calendar, a cutoff may give `business_days_before`, from 1 to 365, and `by`, as HH:MM, in
+  place of `hours_before`. The deadline for consent has the same two forms.
+- The days count back from the local date of the start, which itself never counts. If the clocks
+  show the time twice, it's the second. If they skip it, it moves forward by the length of the jump.
+  Hours are still elapsed hours, and an entry exactly at a deadline is in time.
+- A list may mix both kinds of cutoff. Each allows no more than the one before it, and is later than
+  the last of its own kind. For each function, a cutoff is ignored if one that's listed after it
+  falls at the same moment or earlier.
+- The report's times are local. Until a function has started, it shows the next cutoff, with the
+  reduction that would be available just after it, and when consent is needed, which may be `now`.
+  A deadline that isn't before the start gets no line.
+
+The zones' rules are built into the program, from Stet's `tzdata`, and the machine's own are never
+used. So if a country changes its clocks, build it again with a Stet that has the new rules.
+
 ## The library
 
 Add it to your project with `stet add DIR hotel/banquet`, where DIR is this folder, and start at
@@ -69,15 +140,25 @@ Add it to your project with `stet add DIR hotel/banquet`, where DIR is this fold
 [`Function`](src/function.stet). Neither reads the clock or any file. A `Count` and a call of
 `Function.submit` can both leave out `meals`.
 
+A `Status` has the deadlines ahead as `next_cutoff` and `consent_needed`, with or without a calendar,
+and a `Function` has methods of those names. `Function.new` takes the calendar after the terms.
+Building a plan or a function from invalid parts panics, so check what you don't trust with
+`Cutoffs.of`, `Weekend.of` and `Terms.needs_calendar`, or read the plan from JSON.
+
 ```stet
-import hotel/banquet { Count, Cutoff, Entry, FunctionPlan, Plan, Terms }
+import hotel/banquet {
+  Calendar, ClockTime, Count, Cutoff, Entry, FunctionPlan, Plan, Terms, TimeZone,
+}
 
 fn main() {
   now = Clock.now()
+  zone = TimeZone.read("America/New_York") else panic("that's a zone")
   plan = Plan {
+    calendar: Calendar { zone },
     terms: Terms {
       cutoffs: [Cutoff { hours_before: 168, allowance_percent: 5 }],
-      consent_hours_before: 72,
+      consent_business_days_before: 10,
+      consent_by: ClockTime { hour: 12 },
     },
     departments: Set.of(["kitchen"]),
     functions: Map.of_pairs([("Lunch", FunctionPlan { starts: now + 100h })]),
@@ -91,6 +172,7 @@ fn main() {
   // This stops at a refused entry. To carry on without the entry, return from the closure.
   for status in banquet.replay(plan, log, now, (_, reason) => fail reason) {
     Console.print("{status.name}: {status.numbers.guarantee}")  // Lunch: 190
+    if status.consent_needed is some(:now) { Console.print("An increase needs consent.") }
   }
 }
 ```
@@ -101,6 +183,12 @@ These are proved of each function, for any counts, answers and acknowledgments.
 [src/rules.stet](src/rules.stet) says exactly which entries are taken, and what each one does.
 
 - The falls of the guarantee in one period never add up to more than that period's allowance.
+- The cutoff in force is the last listed of those that have passed, so none that's listed before it
+  comes into force again. A cutoff is ignored just when one that's listed after it falls no later.
+- The next cutoff shown is the first that hasn't passed and isn't ignored, if that's before the
+  start. If nothing else is entered, the reduction shown stays available up to it, and the one shown
+  for afterward is what's available just after it.
+- The time shown for consent is its deadline, and no count waits up to that time.
 - A valid count that's in time is always taken, and gets all of the reduction that was available. It
   never raises the guarantee above the number that it asks for.
 - A count that leaves out `meals` never changes what the client has chosen: the choices of the
@@ -120,14 +208,20 @@ These are proved of each function, for any counts, answers and acknowledgments.
 - A `Function` shows no reduction as available at a time when it would refuse any count.
 - An entry that's refused changes nothing, and no entry changes another function.
 
+It's proved that counting back from a date ends on a business day, just that many business days
+earlier, and that adding holidays never makes it end on a later date. The rest of finding a deadline
+is only tested: the start's local date, which dates are business days, and the moment that a local
+time stands for. That the same time on an earlier date is never a later moment is tested around
+every zone's clock changes from 1800 to 2059.
+
 These are proved of `replay`, for any plan, log and time:
 
-- Each function starts with no count, and with the plan's start, menu and terms. Each entry reaches
-  its function as the action that it is, with its own time and details, unless it names a function
-  or a department that isn't in the plan.
+- Each function starts with no count, with the plan's start, menu and calendar, and with its own
+  terms or else the plan's. Each entry reaches its function as the action that it is, with its own
+  time and details, unless it names a function or a department that isn't in the plan.
 - There's a status for each function, in the plan's order. It shows the numbers, the reduction
-  available, the waiting or lapsed request, the revisions and each department's list, after just the
-  entries that are dated by that time and aren't refused.
+  available, the deadlines ahead, the waiting or lapsed request, the revisions and each department's
+  list, after just the entries that are dated by that time and aren't refused.
 - A revision is on a department's list unless the log has that department's acknowledgment of it, or
   of a later one, by that time. No late revision gives the kitchen more to cook unless the log has an
   acceptance for that function at that revision's time. See [src/harms.stet](src/harms.stet).
@@ -143,9 +237,10 @@ repeated are only tested.
 
 The other proofs begin at the plan and the log, and end at the statuses. Reading the JSON and the
 options, writing the report and the exit codes are only tested, and no proof rules out a panic
-there. Replays of random logs, under random terms, functions, menus and departments, are compared
-with a plain model. The built command is run on 200,000 counts and as many refusals, and the example
-above from another project.
+there. Replays of random logs, under random calendars, terms, functions, menus and departments, are
+compared with a plain model. The built command is run on 200,000 counts and as many refusals, and
+under several machine zones, and the library's example is run from another project.
 
-Ranges and the order of cutoffs are checked at run time. Every proof takes the entries' dates on
-trust, so a backdated count can get around a cutoff or the kitchen's consent (see NOTES.md).
+Ranges, the form of each deadline, the order of cutoffs and that business days have a calendar are
+checked at run time. Every proof takes the entries' dates on trust, so a backdated count can get
+around a cutoff or the kitchen's consent (see NOTES.md).

@@ -10,4 +10,6 @@ stet add "$library" hotel/banquet
 awk '/^```/ { inside = ($0 == "```stet"); next } inside' "$library/README.md" > src/main.stet
 
 printed=$(stet run)
-[ "$printed" = "Lunch: 190" ] || { echo "expected 'Lunch: 190', but got '$printed'"; exit 1; }
+expected="Lunch: 190
+An increase needs consent."
+[ "$printed" = "$expected" ] || { echo "expected '$expected', but got '$printed'"; exit 1; }
