@@ -31,6 +31,7 @@ None.
   before the local date of its start. Of a time that the clocks show twice it's the second, and one
   that they skip moves forward by the length of the jump, even if that takes it past the start.
 - For each function, a cutoff is ignored if one that's listed after it falls no later.
+- The reduction shown for after the next cutoff leaves out entries that are dated after the report.
 - A function's own terms replace the plan's altogether.
 - A `null` calendar, function's terms or part of a deadline counts as left out.
 - Zones and weekdays are spelled exactly, as in "America/New_York" and "saturday".
