@@ -1,13 +1,18 @@
 # Notes
 
 ## Open questions for the owner
-None.
+- What should happen when a request's meal choices outnumber the part that the kitchen accepts, as
+  with 130 beef and 100 fish for a part of 210? The choices come with the part, but then they can't
+  add up (rule 4), and nothing says whose meal would go. For now the entry is refused and the
+  request goes on waiting, so the client has to send choices that fit. As with a count, that's so
+  even if the overset would cover them.
 
 ## Rules that must always hold
 1. Several small reductions never add up to more than the allowance for that period.
 2. The client gets all of the reduction that's shown as available, and the guarantee never rises
    above a number that they asked for.
-3. A late increase binds the kitchen only after it accepts, and only to the request that it accepted.
+3. A late increase binds the kitchen only after it accepts, and only to the request that it accepted,
+   or to the part of it that it named.
 4. Meal choices and unassigned meals always add up exactly to the number being prepared.
 5. The kitchen never cooks for fewer guests than the client pays for.
 6. Every change to the numbers stays on a department's list until that department acknowledges it.
@@ -21,6 +26,9 @@ None.
     no count waits up to the time shown for consent.
 13. Adding a holiday never makes a deadline later.
 14. No answer depends on the machine's own time zone.
+15. Once a part is accepted, the guarantee is exactly the number that the kitchen named.
+16. A part that's taken, and names all of the guests that were asked for, does just what `accept`
+    does.
 
 ## Other rules
 - A count takes effect when it's dated, and the date is trusted. So one that's dated before the
@@ -46,6 +54,8 @@ None.
 - An entry dated exactly at a deadline, or at the function's start, is still in time.
 - Meals that came off to fit the guests expected don't come back if the request is declined or
   replaced. Asking for them again is a late increase.
+- A request that's accepted in part counts as accepted, and not as declined under rule 9. So a meal
+  that it lowers is lowered all the way, however few of its guests are accepted.
 - `"meals": null` is invalid input, since it could mean either to keep the choices or to clear them.
 - A function with no count has a guarantee of 0. So a first count that comes after a cutoff has no
   allowance in that period, and one that comes late needs the kitchen's consent.
