@@ -63,7 +63,7 @@ pub type Function {
 
   // Once it's late, nothing but the kitchen's acceptance gives it more to cook. `settle` is a
   // private helper, and the claim covers its callers.
-  claim every method except [accept, settle] {
+  claim every method except [accept, accept_part, settle] {
     if @latest is some(latest) and @schedule.needs_consent(@starts - latest) {
       harms.asks_no_more(@numbers(), (old self).numbers())
     }
@@ -250,6 +250,16 @@ pub fn Function.accept(edit self, at: Moment, id: Str) fails Refusal {
 
   // An answer never lowers the guarantee, which would spend an allowance that is the client's.
   @settle(at, count, wanted_guarantee: max(count.guests, @guarantee.guests))
+}
+
+// Accepts the request for `guests` in all, and declines the rest of its guests. Its meal choices
+// come with it, and only the client can say which would go, so a part that they outnumber is
+// refused.
+pub fn Function.accept_part(edit self, at: Moment, id: Str, guests: Guests) fails Refusal {
+  asked = @requested_count(at, id)
+  if guests <= @guarantee.guests { fail Refusal.part_too_small(@guarantee.guests) }
+  if guests > asked.guests { fail Refusal.part_too_large(asked.guests) }
+  @settle(at, asked.with_guests(guests), wanted_guarantee: guests)
 }
 
 pub fn Function.decline(edit self, at: Moment, id: Str) fails Refusal {

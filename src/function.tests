@@ -38,6 +38,57 @@ test "a late increase binds only once it's accepted" {
   expect (dinner.numbers().guarantee, dinner.numbers().prepare) == (110, 114)
 }
 
+test "a part binds the number named, with the request's meals, and the rest is declined" {
+  var dinner = booked_dinner()
+  dinner.submit(dinner_time - 24h, "more", 130, meals(55, 45))
+  dinner.accept_part(dinner_time - 20h, "more", 110)
+  expect dinner.agreed == diners(110, beef: 55, fish: 45) and dinner.request is none
+  expect (dinner.numbers().guarantee, dinner.numbers().prepare) == (110, 114)
+  expect dinner.revisions.unacknowledged_by("kitchen") is [_, revision]
+    and revision.at == dinner_time - 20h
+
+  expect dinner.accept_part(dinner_time - 19h, "more", 120) fails :not_awaiting("more")
+  dinner.submit(dinner_time - 18h, "again", 130)
+  expect dinner.request?.count == diners(130, beef: 55, fish: 45)
+}
+
+test "a part that's out of range, misnamed or not in time leaves the request waiting" {
+  var dinner = booked_dinner()
+  dinner.submit(dinner_time - 24h, "more", 130)
+  expect dinner.accept_part(dinner_time, "more", 0) fails :part_too_small(100)
+  expect dinner.accept_part(dinner_time, "more", 100) fails :part_too_small(100)
+  expect dinner.accept_part(dinner_time, "more", 131) fails :part_too_large(130)
+  expect dinner.accept_part(dinner_time, "first", 110) fails :not_awaiting("first")
+  expect dinner.accept_part(dinner_time - 25h, "more", 110) fails :out_of_order(_)
+  expect dinner.accept_part(dinner_time + 1us, "more", 110) fails :already_started
+  expect dinner.accept_part(dinner_time - 24h, "more", each(101, 130)) succeeds
+}
+
+test "a request that wouldn't raise the guarantee can't be accepted in part" {
+  var dinner = booked_dinner()
+  dinner.submit(dinner_time - 24h, "swap", each(95, 100), meals(50, 40))
+  expect dinner.accept_part(dinner_time, "swap", each(95, 100)) fails :part_too_small(100)
+  expect dinner.accept_part(dinner_time, "swap", 101) fails :part_too_large(_)
+}
+
+test "a part is refused if the request's choices outnumber it, even within the overset" {
+  var dinner = booked_dinner()
+  dinner.submit(dinner_time - 24h, "more", 130, meals(70, 50))
+  expect dinner.accept_part(dinner_time, "more", each(110, 119)) fails :more_choices_than_guests
+  expect dinner.numbers() == booked_dinner().numbers()
+
+  dinner.accept_part(dinner_time, "more", 120)
+  expect dinner.agreed == diners(120, beef: 70, fish: 50)
+}
+
+test "a part that's the first entry of a period doesn't add to its allowance" {
+  var dinner = Function(dinner_time, Set(), Terms { ..hotel_terms, consent_hours_before: 336 })
+  dinner.submit(dinner_time - 400h, "first", 100)
+  dinner.submit(dinner_time - 200h, "more", 300)
+  dinner.accept_part(dinner_time - 100h, "more", 200)
+  expect dinner.numbers().guarantee == 200 and dinner.reduction_available(dinner_time - 100h) == 5
+}
+
 test "a declined increase can't be accepted later" {
   var dinner = booked_dinner()
   dinner.submit(dinner_time - 24h, "more", 110, meals(70, 30))

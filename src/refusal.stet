@@ -1,4 +1,5 @@
 // Why an entry wasn't recorded.
+import ./terms { Guests }
 
 pub type Refusal =
   | unknown_function(Text)
@@ -7,6 +8,8 @@ pub type Refusal =
   | more_choices_than_guests
   | repeated_id(Text)
   | not_awaiting(id: Text)
+  | part_too_small(guarantee: Guests)
+  | part_too_large(requested: Guests)
   | out_of_order(latest: Moment)
   | already_started
   | not_issued(revision: Int)
@@ -20,6 +23,8 @@ pub Refusal is Shown {
       :more_choices_than_guests => "there are more meal choices than guests"
       :repeated_id(id) => "the function already has a count with the id {id}"
       :not_awaiting(id) => "count {id} isn't awaiting consent"
+      :part_too_small(guarantee) => "the part isn't above the guarantee of {guarantee}"
+      :part_too_large(requested) => "the part is more than the request for {requested}"
       :out_of_order(latest) => "the function already has a later count or answer, at {latest}"
       :already_started => "the function had already started"
       :not_issued(revision) => "revision {revision} hadn't been issued"

@@ -9,6 +9,8 @@ test message {
   :more_choices_than_guests  => "there are more meal choices than guests"
   :repeated_id("d1")         => "the function already has a count with the id d1"
   :not_awaiting("d1")        => "count d1 isn't awaiting consent"
+  :part_too_small(200)       => "the part isn't above the guarantee of 200"
+  :part_too_large(230)       => "the part is more than the request for 230"
   :already_started           => "the function had already started"
   :not_issued(3)             => "revision 3 hadn't been issued"
 }
