@@ -40,6 +40,7 @@ pub type Holidays = calendar.Holidays
 pub type Entry = event.Entry
 pub type Action = event.Action
 pub type Count = event.Count
+pub type Part = event.Part
 pub type Acknowledgment = event.Acknowledgment
 pub type Refusal = refusal.Refusal
 

@@ -36,6 +36,7 @@ pub data Entry { at: Moment, function: Text, action: Action }
 pub type Action =
   | count(Count)
   | accept(count_id: Text)
+  | accept_part(Part)
   | decline(count_id: Text)
   | acknowledge(Acknowledgment)
 
@@ -45,6 +46,9 @@ pub data Count { id: Text, guests: Guests, meals: Map<Text, Guests>? = none }
 
 // A null could mean either to keep the choices or to clear them, so it's refused.
 pub Count is Json { null_is_none = false }
+
+// The part of a request that the kitchen accepts. `guests` is the new total, not the number added.
+pub data Part { id: Text, guests: Guests }
 
 pub data Acknowledgment { department: Text, revision: Int }
 
@@ -168,6 +172,7 @@ fn Event.record(edit self, entry: Entry) {
   match entry.action {
     :count(count) => target.submit(entry.at, count.id, count.guests, count.meals)
     :accept(id) => target.accept(entry.at, id)
+    :accept_part(Part { id, guests }) => target.accept_part(entry.at, id, guests)
     :decline(id) => target.decline(entry.at, id)
     :acknowledge(Acknowledgment { department, revision }) => {
       if not @departments.has(department) { fail Refusal.unknown_department(department) }

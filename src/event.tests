@@ -47,6 +47,17 @@ test "a replay can look back to before a request was accepted" {
   expect accepted.numbers.guarantee == 50 and accepted.consent is :nothing_awaited
 }
 
+test "a replay takes a part at its own time, and nothing of that request lapses" {
+  log = [
+    before_dinner(24h, "dinner", count_of("a", 50)),
+    before_dinner(20h, "dinner", :accept_part(banquet.Part { id: "a", guests: 30 })),
+  ]
+  waiting = replay_strictly(log, dinner_time - 21h)[0]
+  expect waiting.numbers.guarantee == 0 and waiting.consent is :awaiting(_)
+  accepted = replay_strictly(log, dinner_time + each(-20h, 1h))[0]
+  expect accepted.numbers.guarantee == 30 and accepted.consent is :nothing_awaited
+}
+
 test "an unanswered request lapses when the function starts" {
   log = [before_dinner(24h, "dinner", count_of("a", 50))]
   expect replay_strictly(log, dinner_time)[0].consent is :awaiting(_)

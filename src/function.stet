@@ -256,6 +256,11 @@ pub fn Function.accept(edit self, at: Moment, id: Str) fails Refusal {
 // come with it, and only the client can say which would go, so a part that they outnumber is
 // refused.
 pub fn Function.accept_part(edit self, at: Moment, id: Str, guests: Guests) fails Refusal {
+  claim if fails { identical(self, old self) }
+  claim succeeds == rules.can_accept_part(old self, at, id, guests)
+  claim if succeeds { rules.is_dated(old self, self, at) }
+  claim if succeeds { rules.took_part(old self, self, guests) }
+
   asked = @requested_count(at, id)
   if guests <= @guarantee.guests { fail Refusal.part_too_small(@guarantee.guests) }
   if guests > asked.guests { fail Refusal.part_too_large(asked.guests) }

@@ -61,6 +61,6 @@ pub spec fn asks_no_more(now: Numbers, before: Numbers) -> Bool {
 
 pub spec fn was_accepted(log: [Entry], name: Str, at: Moment) -> Bool {
   any entry in log {
-    entry.function == name and entry.at == at and entry.action is :accept(_)
+    entry.function == name and entry.at == at and entry.action is :accept(_) | :accept_part(_)
   }
 }

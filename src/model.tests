@@ -97,6 +97,9 @@ pub fn Model.apply(edit self, entry: Entry) {
     :accept(_) => if @waiting.take() is some(request) {
       @bind(entry.at, max(request.order.guests, @guarantee()), request.order)
     }
+    :accept_part(part) => if @waiting.take() is some(request) {
+      @bind(entry.at, part.guests, Order { guests: part.guests, meals: request.order.meals })
+    }
     :decline(_) => @waiting = none
     :acknowledge(_) => {}
   }
@@ -135,6 +138,14 @@ fn Model.objections_to(self, entry: Entry) -> List<Refusal> {
       }
     }
     :accept(id) | :decline(id) => if @waiting?.id != id { reasons.push(:not_awaiting(id)) }
+    :accept_part(part) => if @waiting is some(request) and request.id == part.id {
+      asked = request.order
+      if part.guests <= @guarantee() { reasons.push(:part_too_small(@guarantee())) }
+      if part.guests > asked.guests { reasons.push(:part_too_large(asked.guests)) }
+      if asked.meals.sum(meal => meal.1) > part.guests { reasons.push(:more_choices_than_guests) }
+    } else {
+      reasons.push(:not_awaiting(part.id))
+    }
     :acknowledge(seen) => {
       if not @plan.departments.has(seen.department) {
         reasons.push(:unknown_department(seen.department))

@@ -10,6 +10,7 @@ pub spec fn can_take(state: Function, entry: Entry) -> Bool {
   match entry.action {
     :count(count) => can_count(state, entry.at, count.id, count.guests, count.meals)
     :accept(id) | :decline(id) => can_answer(state, entry.at, id)
+    :accept_part(part) => can_accept_part(state, entry.at, part.id, part.guests)
     :acknowledge(seen) => can_acknowledge(state, entry.at, seen.revision)
   }
 }
@@ -22,6 +23,7 @@ pub spec fn took(before: Function, after: Function, entry: Entry) -> Bool {
       and asked_count(before, count.guests, count.meals) returns asked
       and took_count(before, after, entry.at, count.id, asked)
     :accept(_) => is_revised and took_acceptance(before, after)
+    :accept_part(part) => is_revised and took_part(before, after, part.guests)
     :decline(_) => is_revised and took_decline(before, after)
     :acknowledge(seen) => took_acknowledgment(before, after, seen.department, seen.revision)
   }
@@ -132,6 +134,22 @@ pub spec fn can_answer(state: Function, at: Moment, id: Str) -> Bool {
 pub spec fn took_acceptance(before: Function, after: Function) -> Bool {
   before.request?.count == after.agreed
     and after.guarantee.guests == max(before.guarantee.guests, after.agreed.guests)
+    and after.request is none
+    and after.count_ids == before.count_ids
+}
+
+pub spec fn can_accept_part(state: Function, at: Moment, id: Str, guests: Guests) -> Bool {
+  can_answer(state, at, id)
+    and state.request is some(request)
+    and state.guarantee.guests < guests <= request.count.guests
+    and request.count.choices.sum(choice => choice.guests) <= guests
+}
+
+pub spec fn took_part(before: Function, after: Function, guests: Guests) -> Bool {
+  before.request is some(request)
+    and after.agreed.choices == request.count.choices
+    and after.agreed.guests == guests
+    and after.guarantee.guests == guests
     and after.request is none
     and after.count_ids == before.count_ids
 }
