@@ -3,9 +3,10 @@
 import random { Rng }
 import time
 import ./calendar { Calendar, Holidays, Weekday }
-import ./event { Acknowledgment, Action, Count, Entry, FunctionPlan, Plan }
+import ./event { Acknowledgment, Action, Count, Entry, FunctionPlan, Part, Plan }
 import ./local_time { ClockTime }
 import ./model { Model }
+import ./refusal { Refusal }
 import ./samples { dinner_time, moment, zone_named }
 import ./terms { Cutoff, Guests, Percent, Terms }
 
@@ -100,7 +101,7 @@ fn entries_for(edit rng: Rng, planned: Plan, name: Str, target: FunctionPlan) ->
   size = [4, 100, 5000, 1_000_000_000][rng.below(4)]
   departments = planned.departments.keys() + ["spa"]
   deadlines = deadlines_of(planned, name)
-  var entries = List<Entry>(), hours = 384, id = 0
+  var entries = List<Entry>(), hours = 384, id = 0, asked = Count { id: "0", guests: 0 }
   while hours >= -24 {
     hours -= 12 * [-1, 0, 0, 0, 0, 1, 1, 2][rng.below(8)]
     var at = target.starts - 1h * hours
@@ -109,10 +110,17 @@ fn entries_for(edit rng: Rng, planned: Plan, name: Str, target: FunctionPlan) ->
     action: Action = match rng.below(4) {
       0 | 1 => {
         id += min(rng.below(10), 1)
-        :count(random_count(edit rng, "{id}", target.menu, size))
+        asked = random_count(edit rng, "{id}", target.menu, size)
+        :count(asked)
       }
       2 => {
         answered = "{id - rng.below(4) / 3}"
+        if rng.below(2) == 0 {
+          // This comes before the usual answer, which can still be taken if the part is refused.
+          part = random_part(edit rng, answered, asked)
+          entries.push(Entry { at, function: name, action: :accept_part(part) })
+        }
+
         if rng.below(3) > 0 { :accept(answered) } else { :decline(answered) }
       }
       else => {
@@ -150,6 +158,18 @@ fn random_count(edit rng: Rng, id: Str, menu: Set<Text>, size: Int) -> Count {
   Count { id, guests, meals }
 }
 
+// Many parts are at a limit or just past it: the guests that were asked for, or their meal choices.
+fn random_part(edit rng: Rng, id: Str, asked: Count) -> Part {
+  chosen = asked.meals.map(meals => meals.values().sum()) else 0
+  guests = match rng.below(4) {
+    0 => asked.guests + rng.below(2)
+    1 | 2 => max(chosen - rng.below(2), 0)
+    else => asked.guests - rng.below(asked.guests / 8 + 1)
+  }
+
+  Part { id, guests }
+}
+
 // Returns most of the names, in any order.
 fn some_of(edit rng: Rng, take names: List<Text>) -> Set<Text> {
   rng.shuffle(edit names)
@@ -173,4 +193,20 @@ test "random logs have plenty of each action that's taken" {
   expect taken.count(action => action is :accept(_)) >= 20
   expect taken.count(action => action is :decline(_)) >= 10
   expect taken.count(action => action is :acknowledge(_)) >= 100
+}
+
+test "random logs have parts that are taken, and parts that are refused for their number" {
+  var rng = random.new(1), outcomes = List<List<Refusal>>()
+  for _ in 0..100 {
+    planned = plan(edit rng, has_calendar: false)
+    entries = log(edit rng, planned)
+    for i, reasons in model.objections(planned, entries) {
+      if entries[i].action is :accept_part(_) { outcomes.push(reasons) }
+    }
+  }
+
+  expect outcomes.count(reasons => reasons.is_empty()) >= 30
+  expect outcomes.count(reasons => reasons is [:part_too_small(_)]) >= 10
+  expect outcomes.count(reasons => reasons is [:part_too_large(_)]) >= 10
+  expect outcomes.count(reasons => reasons is [:more_choices_than_guests]) >= 5
 }
