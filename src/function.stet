@@ -252,6 +252,13 @@ pub fn Function.accept(edit self, at: Moment, id: Str) fails Refusal {
   @settle(at, count, wanted_guarantee: max(count.guests, @guarantee.guests))
 }
 
+// This is `accept` in a form that claims can call. It returns none if the acceptance is refused.
+fn after_accepting(state: Function, at: Moment, id: Str) -> Function? {
+  var next = state
+  next.accept(at, id) catch _ { return none }
+  next
+}
+
 // Accepts the request for `guests` in all, and declines the rest of its guests. Its meal choices
 // come with it, and only the client can say which would go, so a part that they outnumber is
 // refused.
@@ -260,6 +267,25 @@ pub fn Function.accept_part(edit self, at: Moment, id: Str, guests: Guests) fail
   claim succeeds == rules.can_accept_part(old self, at, id, guests)
   claim if succeeds { rules.is_dated(old self, self, at) }
   claim if succeeds { rules.took_part(old self, self, guests) }
+
+  // The kitchen is bound to just the number that it named, and the client asked for that many.
+  claim if succeeds { @numbers().guarantee == guests }
+  claim if succeeds {
+    (old @request) is some(request) and @guarantee.guests <= request.count.guests
+  }
+
+  // It neither uses nor adds to an allowance. Until the first cutoff, the whole guarantee can go.
+  claim if succeeds {
+    @reduction_available(at)
+      == if @period(at) is none { guests } else { (old self).reduction_available(at) }
+  }
+
+  claim if succeeds { @revisions.issued.size == (old @revisions).issued.size + 1 }
+
+  // A part that names all of the guests does just what `accept` does.
+  claim if succeeds and (old @request) is some(request) and request.count.guests == guests {
+    after_accepting(old self, at, id) is some(accepted) and identical(self, accepted)
+  }
 
   asked = @requested_count(at, id)
   if guests <= @guarantee.guests { fail Refusal.part_too_small(@guarantee.guests) }

@@ -89,6 +89,13 @@ test "a part that's the first entry of a period doesn't add to its allowance" {
   expect dinner.numbers().guarantee == 200 and dinner.reduction_available(dinner_time - 100h) == 5
 }
 
+test "a part that's accepted before the first cutoff can all be canceled" {
+  var dinner = Function(dinner_time, Set(), Terms { ..hotel_terms, consent_hours_before: 500 })
+  dinner.submit(dinner_time - 400h, "first", 100)
+  dinner.accept_part(dinner_time - 400h, "first", 80)
+  expect dinner.reduction_available(dinner_time - 400h) == 80
+}
+
 test "a declined increase can't be accepted later" {
   var dinner = booked_dinner()
   dinner.submit(dinner_time - 24h, "more", 110, meals(70, 30))

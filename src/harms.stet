@@ -42,7 +42,7 @@ pub spec fn was_acknowledged(
 pub spec fn has_no_forced_increase(shown: Status, schedule: Schedule, log: [Entry]) -> Bool {
   every i, revision in shown.revisions {
     if schedule.needs_consent(shown.starts - revision.at) and is_rise(shown.revisions, i) {
-      was_accepted(log, shown.name, revision.at)
+      was_accepted(log, shown.name, revision)
     }
   }
 }
@@ -59,8 +59,13 @@ pub spec fn asks_no_more(now: Numbers, before: Numbers) -> Bool {
     and every i, choice in now.choices { choice.guests <= before.choices[i].guests }
 }
 
-pub spec fn was_accepted(log: [Entry], name: Str, at: Moment) -> Bool {
+// Accepting a part only accounts for a revision that guarantees just the number that was named.
+pub spec fn was_accepted(log: [Entry], name: Str, revision: Revision) -> Bool {
   any entry in log {
-    entry.function == name and entry.at == at and entry.action is :accept(_) | :accept_part(_)
+    entry.function == name and entry.at == revision.at and match entry.action {
+      :accept(_) => true
+      :accept_part(part) => part.guests == revision.numbers.guarantee
+      :count(_) | :decline(_) | :acknowledge(_) => false
+    }
   }
 }

@@ -84,7 +84,7 @@ spec fn are_rises_logged(name: Str, state: Function, log: [Entry]) -> Bool {
   every i, revision in state.revisions.issued {
     if state.schedule.needs_consent(state.starts - revision.at)
         and harms.is_rise(state.revisions.issued, i) {
-      harms.was_accepted(log, name, revision.at)
+      harms.was_accepted(log, name, revision)
     }
   }
 }
