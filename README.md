@@ -48,6 +48,7 @@ The `log` lists what happened, in the order it was received. Each entry has one 
 |-|-|
 | `count` | The client's whole count, with an `id` that's new to the function. It replaces any request that's waiting. |
 | `accept`, `decline` | The kitchen's answer to the count with that id. A request lapses if the function starts first. |
+| `accept_part` | The kitchen accepts some of a request's guests, as in `{"accept_part": {"id": "b", "guests": 210}}`. `guests` is the new total, not the number added. |
 | `acknowledge` | A department has seen that revision, which covers the earlier ones. Each change to a function's numbers is a revision, counting from 1. Accepting a request doesn't acknowledge it. |
 
 A count that leaves out `meals` repeats the choices of the request that's waiting, or the agreed
@@ -60,6 +61,13 @@ would then outnumber the guests expected, just enough come off to fit. They come
 the count lowers, in the menu's order, each no further than it asks. Accepting grants the whole
 count, and after a decline or a lapse the meals stay as they stood while it waited. The report lists
 the guarantee if accepting would raise it, and then every meal that would change, up or down.
+
+Accepting a part makes its number both the guests expected and the guarantee, with the overset on
+top, and grants the request's meal choices. The other guests are declined, so nothing is left to
+wait or lapse, and the client may ask for them again. It's refused wherever `accept` would be, and
+unless the number is above the guarantee and no more than was asked for, so a request that only
+changes meals has no part to accept. It's also refused if the request's meal choices outnumber it,
+since only the client can say which would go. After a refusal, the request goes on waiting.
 
 Only acknowledgments are taken once a function has started.
 
@@ -138,7 +146,8 @@ used. So if a country changes its clocks, build it again with a Stet that has th
 Add it to your project with `stet add DIR hotel/banquet`, where DIR is this folder, and start at
 `replay` in [banquet.stet](banquet.stet). To follow one function as its entries arrive, use
 [`Function`](src/function.stet). Neither reads the clock or any file. A `Count` and a call of
-`Function.submit` can both leave out `meals`.
+`Function.submit` can both leave out `meals`. To accept a part, log
+`:accept_part(Part { id, guests })`, or call `Function.accept_part(at, id, guests)`.
 
 A `Status` has the deadlines ahead as `next_cutoff` and `consent_needed`, with or without a calendar,
 and a `Function` has methods of those names. `Function.new` takes the calendar after the terms.
@@ -194,7 +203,14 @@ These are proved of each function, for any counts, answers and acknowledgments.
 - A count that leaves out `meals` never changes what the client has chosen: the choices of the
   request that's waiting, or the agreed ones if none is.
 - Once consent is needed, only an acceptance raises the guarantee, the number to cook for or the
-  count of any chosen meal. It has to name the request that's waiting, and grants just that one.
+  count of any chosen meal. It has to name the request that's waiting, and grants just that one, in
+  whole or in part.
+- A part is taken just when `accept` would be, and its number is above the guarantee, no more than
+  was asked for, and enough for the request's meal choices. The guarantee and the guests expected
+  are then exactly that number, the choices are the request's, and nothing waits. It issues one
+  revision, and neither uses nor adds to a period's allowance.
+- A part that's taken, and names all of the guests that were asked for, leaves the function exactly
+  as `accept` would.
 - A count waits just when it's late and would raise the guarantee or a meal. Meanwhile the guests
   expected are the lesser of what's asked for and what was guaranteed. It costs the client only the
   agreed meals that no longer fit those guests, in the menu's order and each no further than it asks.
@@ -224,7 +240,8 @@ These are proved of `replay`, for any plan, log and time:
   list, after just the entries that are dated by that time and aren't refused.
 - A revision is on a department's list unless the log has that department's acknowledgment of it, or
   of a later one, by that time. No late revision gives the kitchen more to cook unless the log has an
-  acceptance for that function at that revision's time. See [src/harms.stet](src/harms.stet).
+  acceptance for that function at that revision's time, either of a whole request or of a part that
+  names that revision's guarantee. See [src/harms.stet](src/harms.stet).
 - Every entry that the rules refuse is picked out by its index to be reported, and no other.
 - It never panics, though it could run out of memory.
 
