@@ -13,3 +13,29 @@ printed=$(stet run)
 expected="Lunch: 190
 An increase needs consent."
 [ "$printed" = "$expected" ] || { echo "expected '$expected', but got '$printed'"; exit 1; }
+
+# A caller can also accept a part, both in a log and when it follows one function.
+cat > src/main.stet <<'END'
+import hotel/banquet { Count, Entry, Function, FunctionPlan, Part, Plan, Terms }
+
+fn main() {
+  at = Clock.now()
+  terms = Terms { cutoffs: [], consent_hours_before: 72 }
+  var lunch = Function(at + 1h, Set(), terms)
+  lunch.submit(at, "a", 230)
+  lunch.accept_part(at, "a", 210)
+
+  functions: Map<Text, FunctionPlan> = Map.of_pairs([("Lunch", FunctionPlan { starts: at + 1h })])
+  log = [
+    Entry { at, function: "Lunch", action: :count(Count { id: "a", guests: 230 }) },
+    Entry { at, function: "Lunch", action: :accept_part(Part { id: "a", guests: 210 }) },
+  ]
+
+  plan = Plan { terms, departments: Set(), functions }
+  statuses = banquet.replay(plan, log, at, (_, reason) => fail reason)
+  Console.print("{lunch.numbers().guarantee} {statuses[0].numbers.guarantee}")
+}
+END
+
+printed=$(stet run)
+[ "$printed" = "210 210" ] || { echo "expected '210 210', but got '$printed'"; exit 1; }
