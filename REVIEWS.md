@@ -1,0 +1,42 @@
+# Reviews
+
+## 2027-01-08, after `accept_part` (a0a1bbe)
+
+No bug found.
+
+### What was tried
+- 12,000 random events were run through the built command, and each whole report, list of refused
+  entries and exit code was compared with a model written apart from the project's. They had parts
+  at and past both limits, entries tied or exactly at a deadline, mixed cutoffs, and zones drawn from
+  597, in months when clocks change. All agreed, once the model had Stet's newer rules for Cuba,
+  Morocco, Western Sahara and parts of Canada.
+- About 100 odd inputs: malformed parts, repeated keys, extreme numbers and years, control characters
+  and other scripts in names. Also a file cut short, doubled or linked, and the report piped back in.
+- From another project: a plan and log written as JSON and read back, a part accepted twice, and a
+  `Function` asked about times long before and after its entries.
+- 500,000 entries, 10,000 functions with 365 business days, and a menu of 500 each took under 1 s.
+
+### For the owner to decide
+These follow from rules in README.md or NOTES.md, but could hurt someone. Each example is a dinner at
+2027-06-12T18:00Z, with cutoffs of 10% at 336 hours and 0% at 72, and consent from 72 hours.
+
+1. **Correcting the log keeps the old acknowledgments.** A count of 210 is mistyped as 120, and the
+   kitchen acknowledges revision 1. The entry is then corrected, as README.md advises. The report
+   says to cook for 210, with "Unacknowledged: nothing", though the kitchen only ever saw 120.
+   Should README.md say to take out that function's later acknowledgments too, or should an
+   acknowledgment name the numbers that were seen?
+2. **The kitchen can't take part of a request in which every guest has chosen a meal.** From 200
+   (120 beef, 80 fish), the client asks late for 230 (130 beef, 100 fish). A part of 210 is refused,
+   as is any below 230. So for such a dinner the ticket's "we can do 210" still needs another count.
+   This is the open question in NOTES.md.
+3. **A part grants the whole change of meals.** From the same 200, the client asks late for 230
+   (20 beef, 180 fish). A part of 201 binds the kitchen to 100 more fish, and drops 100 beef.
+4. **A count that's dated in the future hides a reduction that can't be had.** After a count of 200,
+   another is misdated June 9. On June 1 the report doesn't mention it, shows "Reduction available:
+   20" and exits 0. A count of 185 sent then is refused. Should the report warn of later entries?
+5. **A backdated count gets around the cutoffs.** After a count of 200 on May 1, a count of 50 that
+   comes on June 11, but is dated May 11, cuts the guarantee to 50 with no warning. The owner has
+   already ruled that dates are trusted, so this and 4 need only a look.
+6. **A declined request can raise the guests expected.** With 200 guaranteed and 150 expected, the
+   client asks late for 230 and the kitchen declines. The report then says 200 expected, a number
+   that's in neither of those counts, in a new revision. What's paid for and cooked doesn't change.
