@@ -188,76 +188,81 @@ fn main() {
 
 ## What's proved and what's tested
 
+Every proof takes the log on trust. So a backdated count can get around a cutoff or the kitchen's
+consent. A count that's dated after the report can block a reduction that the report shows. And if
+you correct an entry, the revisions are worked out afresh but the acknowledgments stay, so a
+department can seem to have acknowledged numbers that it never saw.
+
 These are proved of each function, for any counts, answers and acknowledgments.
 [src/rules.stet](src/rules.stet) says exactly which entries are taken, and what each one does.
 
 - The falls of the guarantee in one period never add up to more than that period's allowance.
-- The cutoff in force is the last listed of those that have passed, so none that's listed before it
-  comes into force again. A cutoff is ignored just when one that's listed after it falls no later.
+- Of the cutoffs that have passed, the last one listed is in force, so an earlier one never comes
+  back. A cutoff is ignored exactly when one that's listed after it falls no later.
 - The next cutoff shown is the first that hasn't passed and isn't ignored, if that's before the
-  start. If nothing else is entered, the reduction shown stays available up to it, and the one shown
-  for afterward is what's available just after it.
-- The time shown for consent is its deadline, and no count waits up to that time.
-- A valid count that's in time is always taken, and gets all of the reduction that was available. It
-  never raises the guarantee above the number that it asks for.
+  start. If nothing else is entered, the reduction shown stays available until then, and the one
+  shown for afterward is what's available just after it.
+- The time shown for consent is its deadline, and a count that's sent by then never has to wait.
+- A valid count that's in time is always taken, and can use all of the reduction that's available.
+  It never raises the guarantee above the number that it asks for.
 - A count that leaves out `meals` never changes what the client has chosen: the choices of the
   request that's waiting, or the agreed ones if none is.
+- A count waits exactly when it's late and would raise the guarantee or a meal. Meanwhile the guests
+  expected are the lesser of what's asked for and what was guaranteed. Only the agreed meals that no
+  longer fit those guests come off, in the menu's order and each no further than the count asks.
+  A decline or a lapse changes no number.
 - Once consent is needed, only an acceptance raises the guarantee, the number to cook for or the
   count of any chosen meal. It has to name the request that's waiting, and grants just that one, in
   whole or in part.
-- A part is taken just when `accept` would be, and its number is above the guarantee, no more than
-  was asked for, and enough for the request's meal choices. The guarantee and the guests expected
-  are then exactly that number, the choices are the request's, and nothing waits. It issues one
-  revision, and neither uses nor adds to a period's allowance.
-- A part that's taken, and names all of the guests that were asked for, leaves the function exactly
-  as `accept` would.
-- A count waits just when it's late and would raise the guarantee or a meal. Meanwhile the guests
-  expected are the lesser of what's asked for and what was guaranteed. It costs the client only the
-  agreed meals that no longer fit those guests, in the menu's order and each no further than it asks.
-  A decline or a lapse changes no number.
+- The kitchen can accept part of a request whenever it could accept all of it. The number has to be
+  above the guarantee, no more than was asked for, and enough for the request's meal choices. Any
+  other part is refused.
+- Once a part is accepted, the guarantee and the guests expected are exactly its number, the meal
+  choices are the request's, and nothing waits. It issues one revision, and neither uses nor adds to
+  the current period's allowance. Later allowances are a share of the higher guarantee.
+- A part that's taken, and names all of the guests that were asked for, does just what `accept` does.
 - Meal choices and unassigned meals add up exactly to the number to cook for, which is never less
   than the guarantee.
 - An entry issues one revision if it changes the numbers, and otherwise none. That revision holds the
-  new numbers, bears the entry's time, and is never rewritten.
-- Only a department's own acknowledgment takes a revision off its list. It's taken just when an
-  earlier entry issued the revision that it names, and did so by its time.
+  new numbers and bears the entry's time, and no later entry rewrites it.
+- Only a department's own acknowledgment takes a revision off its list. An acknowledgment is taken
+  exactly when the revision that it names comes earlier in the log, and is dated no later.
 - A `Function` shows no reduction as available at a time when it would refuse any count.
 - An entry that's refused changes nothing, and no entry changes another function.
 
-It's proved that counting back from a date ends on a business day, just that many business days
-earlier, and that adding holidays never makes it end on a later date. The rest of finding a deadline
-is only tested: the start's local date, which dates are business days, and the moment that a local
-time stands for. That the same time on an earlier date is never a later moment is tested around
-every zone's clock changes from 1800 to 2059.
+Those rules hold wherever the deadlines fall. Two things are proved of finding a deadline: counting
+back from a date ends on a business day, just that many business days earlier, and adding holidays
+never makes it end on a later date. The rest is only tested: taking the hours, days and time from the
+terms, the start's local date, which dates are business days, and the moment that a local time stands
+for. That includes a test around every zone's clock changes from 1800 to 2059.
 
 These are proved of `replay`, for any plan, log and time:
 
 - Each function starts with no count, with the plan's start, menu and calendar, and with its own
-  terms or else the plan's. Each entry reaches its function as the action that it is, with its own
-  time and details, unless it names a function or a department that isn't in the plan.
+  terms or else the plan's. Each entry is passed to its function unchanged, unless it names a
+  function or a department that isn't in the plan.
 - There's a status for each function, in the plan's order. It shows the numbers, the reduction
   available, the deadlines ahead, the waiting or lapsed request, the revisions and each department's
   list, after just the entries that are dated by that time and aren't refused.
-- A revision is on a department's list unless the log has that department's acknowledgment of it, or
-  of a later one, by that time. No late revision gives the kitchen more to cook unless the log has an
-  acceptance for that function at that revision's time, either of a whole request or of a part that
-  names that revision's guarantee. See [src/harms.stet](src/harms.stet).
-- Every entry that the rules refuse is picked out by its index to be reported, and no other.
+- A revision stays on a department's list until the log has that department's acknowledgment of it,
+  or of a later one.
+- No late revision gives the kitchen more to cook, unless the log has an acceptance for that function
+  at that very time. If it's of a part, the guarantee is the number that it names. See
+  [src/harms.stet](src/harms.stet).
+- It finds every entry that the rules refuse, and no other.
 - It never panics, though it could run out of memory.
 
-All of that work is done before your closure is called, so those proofs don't depend on it.
+`replay` does all of that before it calls your `on_refusal`, so those proofs don't depend on it.
 
-It's proved of the command that, once it has read its input, it writes a line to standard error for
-every refused entry, and names no other as refused. That proof goes through the loop that calls your
-closure, though with the command's own. The reasons, the order of the lines, and that none is
-repeated are only tested.
+It's proved that the command, once it has read its input, writes a line to standard error for every
+refused entry, and names no other as refused. That proof also covers the loop in `replay` that calls
+`on_refusal`, though only as the command uses it. The reasons, the order of the lines, and that none
+is repeated are only tested.
 
-The other proofs begin at the plan and the log, and end at the statuses. Reading the JSON and the
-options, writing the report and the exit codes are only tested, and no proof rules out a panic
-there. Replays of random logs, under random calendars, terms, functions, menus and departments, are
-compared with a plain model. The built command is run on 200,000 counts and as many refusals, and
-under several machine zones, and the library's example is run from another project.
+Reading the JSON and the options, writing the report and the exit codes are only tested, and no proof
+rules out a panic there. Ranges, the form of each deadline, the order of cutoffs and that business
+days have a calendar are checked at run time.
 
-Ranges, the form of each deadline, the order of cutoffs and that business days have a calendar are
-checked at run time. Every proof takes the entries' dates on trust, so a backdated count can get
-around a cutoff or the kitchen's consent (see NOTES.md).
+The tests also compare replays with a plain model, on random logs, calendars, terms, functions, menus
+and departments. They run the built command on 200,000 counts and as many refusals, and under several
+machine zones, and run the library's example from another project.
