@@ -31,7 +31,7 @@ These follow from rules in README.md or NOTES.md, but could hurt someone. Each e
    This is the open question in NOTES.md.
 3. **A part grants the whole change of meals.** From the same 200, the client asks late for 230
    (20 beef, 180 fish). A part of 201 binds the kitchen to 100 more fish, and drops 100 beef.
-4. **A count that's dated in the future hides a reduction that can't be had.** After a count of 200,
+4. **A count that's dated in the future blocks the reduction that's shown.** After a count of 200,
    another is misdated June 9. On June 1 the report doesn't mention it, shows "Reduction available:
    20" and exits 0. A count of 185 sent then is refused. Should the report warn of later entries?
 5. **A backdated count gets around the cutoffs.** After a count of 200 on May 1, a count of 50 that
