@@ -40,3 +40,48 @@ These follow from rules in README.md or NOTES.md, but could hurt someone. Each e
 6. **A declined request can raise the guests expected.** With 200 guaranteed and 150 expected, the
    client asks late for 230 and the kitchen declines. The report then says 200 expected, a number
    that's in neither of those counts, in a new revision. What's paid for and cooked doesn't change.
+
+## 2027-01-08, a second review of the same code (9f0aa4a)
+
+No bug found.
+
+### What was tried
+- 2,000 random events gave the same output and exit code as the build from before `accept_part`. The
+  1,000 with no calendar also matched the build from before business days. No report changed when
+  the log was grouped by function, had each entry twice, or lost its refused entries.
+- Changing the plan under an existing log, and correcting or withdrawing a request.
+- Other spellings of times, dates, zones, percentages and actions, entries a microsecond late, other
+  encodings, names that look like the report's own words, and closed, full or slow streams.
+- From another project: a copied `Function`, a calendar built in code, and the earliest and latest
+  starts that a `Moment` can hold.
+- 1,000 departments with 10,000 revisions, 5,000 cutoffs, ten years of holidays in a row, and a menu
+  of 5,000 each took under 3 s.
+
+### For the owner to decide
+These use the same dinner and terms as the six above, unless they say otherwise. In 7 and 8 the plan
+is edited, which neither README.md nor NOTES.md mentions. Each answer is right for the file as it
+then stands.
+
+7. **Postponing a function grants requests that the kitchen never accepted.** After a count of 200,
+   the client asks for 230 at 2027-06-10T10:00Z, and it waits. The dinner's `starts` is then moved
+   a day later. The report says "Guaranteed: 230" and exits 0. If the kitchen had declined, it's
+   still 230, and the decline is refused with exit code 1. Cutoffs that had passed come undone too:
+   a count of 150 on June 1 left the guarantee at 180, but it's 150 once the dinner is moved a week
+   later. Should a change of start be an entry in the log, so that earlier decisions stand?
+8. **Changing the terms or the holidays changes the numbers, and no department is told.** The kitchen
+   has acknowledged a count of 200, and then `overset_percent` is set to 10. The report says to cook
+   for 220, with "Unacknowledged: nothing". Or take one cutoff of 0%, by noon in New York three
+   business days before. A cut from 200 to 150 at 2027-06-09T10:00Z is in time, and the kitchen
+   acknowledges it. Adding June 11 as a holiday puts the guarantee and the number to cook for back
+   to 200, again with nothing unacknowledged. Should README.md warn of this?
+9. **Correcting a request keeps the kitchen's acceptance.** A late request for 320 is mistyped as 230,
+   and the kitchen accepts. The entry is corrected, as README.md advises, and the kitchen is now bound
+   to 320, with exit code 0. Should README.md say to take out the answer too?
+10. **A request that the client took back can still be accepted.** From 200 (120 beef, 80 fish), the
+    client asks late for 230 (120 beef, 110 fish), and then rings to say "back to 200". That count,
+    entered with no `meals`, repeats the 230 choices and is refused, with exit code 1. The kitchen
+    then accepts, and the client pays for 230. Only standard error mentions the refused count.
+    Should the report show it too?
+11. **An error in a function's plan doesn't say which function.** With `"starts": "x"`, the message
+    names `"plan.functions.*.starts"`, and gives no line. A bad deadline in a function's own terms is
+    reported in the same way. In a conference with many functions, each has to be checked by hand.
