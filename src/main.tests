@@ -955,3 +955,86 @@ test "an invalid part's message names the field" with scenarios {
   answer = entry("06-10T11", `"accept_part": {` + fields + "}")
   expect_invalid(overset_dinner([thirty_more, answer]), message)
 }
+
+// The rest edit a dinner's plan or log. Its guarantee can fall by 10% from 336 hours before. From
+// 72 hours, it can only rise, and that needs consent.
+const usual_cutoffs = `
+  {"hours_before": 336, "allowance_percent": 10},
+  {"hours_before": 72, "allowance_percent": 0}
+  `
+
+const two_hundred = entry("05-01T10", `"count": {"id": "a", "guests": 200}`)
+
+fn dinner_moved_to(starts: Str, log: [Text], terms: Str = terms_with(usual_cutoffs)) -> Text {
+  dinner = `"Dinner": {"starts": "` + starts + `", "original_start": "2027-06-12T18:00:00Z"}`
+  event_file(plan_with(terms, dinner, `["kitchen"]`), log)
+}
+
+test "postponing doesn't grant what the kitchen declined" with scenarios {
+  input = dinner_moved_to("2027-06-13T18:00:00Z", [
+    two_hundred,
+    entry("06-10T10", `"count": {"id": "b", "guests": 230}`),
+    entry("06-10T11", `"decline": "b"`),
+  ])
+
+  expect report_for(input, "--at 2027-06-11T10:00:00Z") == """
+    As of 2027-06-11T10:00:00Z
+
+    Dinner, starting 2027-06-13T18:00:00Z
+      Guaranteed: 200 (200 expected)
+      Cook for: 200 (200 unassigned)
+      Reduction available: 0
+      Awaiting consent: nothing
+      Unacknowledged: kitchen (revision 1)
+        Revision                Issued  Expected  Guaranteed  Cook for
+               1  2027-05-01T10:00:00Z       200         200       200
+
+    """
+}
+
+test "postponing undoes no cutoff, and counts are taken until the new start" with scenarios {
+  input = dinner_moved_to("2027-06-19T18:00:00Z", [
+    two_hundred,
+    entry("06-01T10", `"count": {"id": "b", "guests": 150}`),
+    entry("06-14T10", `"count": {"id": "c", "guests": 190}`),
+  ])
+
+  expect report_for(input, "--at 2027-06-15T10:00:00Z") == """
+    As of 2027-06-15T10:00:00Z
+
+    Dinner, starting 2027-06-19T18:00:00Z
+      Guaranteed: 180 (180 expected)
+      Cook for: 180 (180 unassigned)
+      Reduction available: 0
+      Awaiting consent: guarantee 180 to 190 (count c, sent 2027-06-14T10:00:00Z)
+      Unacknowledged: kitchen (revisions 1 to 3)
+        Revision                Issued  Expected  Guaranteed  Cook for
+               1  2027-05-01T10:00:00Z       200         200       200
+               2  2027-06-01T10:00:00Z       150         180       180
+               3  2027-06-14T10:00:00Z       180         180       180
+
+    """
+}
+
+test "a function that's brought forward keeps both kinds of deadline" with scenarios {
+  cutoff = `{"business_days_before": 3, "by": "12:00", "allowance_percent": 5}`
+  terms = terms_with(cutoff, `"consent_hours_before": 48`)
+  log = [two_hundred, entry("06-09T14", `"count": {"id": "b", "guests": 160}`)]
+  input = with_calendar(dinner_moved_to("2027-06-11T18:00:00Z", log, terms), new_york)
+  expect report_for(input, "--at 2027-06-09T15:00:00Z") == """
+    As of 2027-06-09T11:00:00-04:00
+
+    Dinner, starting 2027-06-11T14:00:00-04:00
+      Guaranteed: 160 (160 expected)
+      Cook for: 160 (160 unassigned)
+      Reduction available: 160
+      Next cutoff: 2027-06-09T12:00:00-04:00, then 8 available
+      Consent needed: after 2027-06-10T14:00:00-04:00
+      Awaiting consent: nothing
+      Unacknowledged: kitchen (revisions 1 to 2)
+        Revision                     Issued  Expected  Guaranteed  Cook for
+               1  2027-05-01T06:00:00-04:00       200         200       200
+               2  2027-06-09T10:00:00-04:00       160         160       160
+
+    """
+}
