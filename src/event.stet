@@ -22,6 +22,7 @@ pub data Plan {
 
 pub data FunctionPlan {
   starts: Moment,
+  original_start: Moment? = none,  // If it has been moved, its deadlines count back from this.
   menu: Set<Text> = Set(),
   terms: Terms? = none,  // These replace the plan's altogether.
 }
@@ -149,8 +150,13 @@ fn Event.new(plan: Plan) -> Event {
   for name, planned in plan.functions {
     invariant every done, state in functions { is_as_planned(done, state, plan) }
 
-    functions[name] =
-      Function(planned.starts, planned.menu, planned.terms else plan.terms, plan.calendar)
+    functions[name] = Function(
+      planned.starts,
+      planned.menu,
+      planned.terms else plan.terms,
+      plan.calendar,
+      planned.original_start,
+    )
   }
 
   Event { departments: plan.departments, functions }

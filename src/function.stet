@@ -69,16 +69,23 @@ pub type Function {
     }
   }
 
+// A function that has been moved keeps its deadlines by giving its `original_start`.
 pub fn Function.new(
   starts: Moment,
   meals: Set<Text>,
   take terms: Terms,
   calendar: Calendar? = none,
+  original_start: Moment? = none,
 ) -> Function {
   require calendar is not none or not terms.needs_calendar(), "business days need a calendar"
   claim result.starts == starts and result.menu == meals.keys() and result.terms == terms
   claim result.schedule == Schedule(terms, starts, calendar)
   claim rules.is_blank(result)
+
+  // It has exactly the deadlines that it had before it was moved.
+  claim if original_start is some(original) {
+    harms.has_same_deadlines(result.schedule, starts, Schedule(terms, original, calendar), original)
+  }
 
   menu = meals.keys()
   agreed = HeadCount.nobody(menu)

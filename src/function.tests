@@ -278,9 +278,11 @@ fn Function.would_hold_a_rise(take self, at: Moment) -> Bool {
 
 test "a client who goes by the deadlines shown gets what was shown" (seed: u32) {
   var rng = random.new(seed)
-  plan = random_events.plan(edit rng, has_calendar: true)
+  var plan = random_events.plan(edit rng, has_calendar: true)
+  if each(false, true) { random_events.move_functions(edit rng, edit plan) }
   for _, planned in plan.functions {
-    var state = Function(planned.starts, planned.menu, plan.terms, plan.calendar)
+    var state =
+      Function(planned.starts, planned.menu, plan.terms, plan.calendar, planned.original_start)
     for days_left in reverse 0..20 {
       at = planned.starts - 24h * days_left
       if rng.below(2) == 0 { state.submit(at, "{days_left}", 900 + rng.below(200)) }

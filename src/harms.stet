@@ -1,5 +1,5 @@
-// What must never happen to the people who rely on a status. These compare it with the log itself,
-// and not with rules.stet, so they don't share any mistake that's there. Only claims use them.
+// What must never happen to the people who rely on a status. These go by the plan and the log, and
+// not by rules.stet, so they don't share any mistake that's there. Only claims use them.
 import ./event { Entry }
 import ./numbers { Numbers }
 import ./revisions { Revision }
@@ -66,6 +66,29 @@ pub spec fn was_accepted(log: [Entry], name: Str, revision: Revision) -> Bool {
       :accept(_) => true
       :accept_part(part) => part.guests == revision.numbers.guarantee
       :count(_) | :decline(_) | :acknowledge(_) => false
+    }
+  }
+}
+
+const earliest_moment = Moment.epoch() - 1us * (1 << 59)
+
+// Moving a function changes neither when consent is needed, nor which cutoff is in force when. The
+// earliest Moment is left out, since a lead that reaches further back may be clamped to it.
+pub spec fn has_same_deadlines(
+  moved: Schedule,
+  starts: Moment,
+  before: Schedule,
+  original_start: Moment,
+) -> Bool {
+  every at: Moment {
+    if at > earliest_moment {
+      moved.needs_consent(starts - at) == before.needs_consent(original_start - at)
+        and match (moved.cutoff_at(starts - at), before.cutoff_at(original_start - at)) {
+          (some(now), some(was)) => starts - now.lead == original_start - was.lead
+            and now.allowance_percent == was.allowance_percent
+          (none, none) => true
+          else => false
+        }
     }
   }
 }

@@ -185,13 +185,14 @@ pub fn Model.consent_deadline(self) -> Moment {
 }
 
 fn Model.deadline(self, hours: Hours?, days: BusinessDays?, clock: ClockTime?) -> Moment {
-  if hours is some(count) { return @starts() - 1h * count }
+  start = @plan.functions[@name].original_start else @starts()
+  if hours is some(count) { return start - 1h * count }
 
   (some(hotel), some(count), some(by)) =
     (@plan.calendar, days, clock) else panic("the plan is valid")
   rules = tzdata.load(hotel.zone.name) else panic("the zone is known")
   weekend = hotel.weekend.map(weekday => weekday.name)
-  var date = rules.to_local(@starts()).date, counted = 0
+  var date = rules.to_local(start).date, counted = 0
   while counted < count {
     date = date.plus_days(-1) else panic("no test goes back that far")
     weekday = zone.format("%A", date.start_of_day()).lower_ascii()

@@ -45,6 +45,17 @@ pub fn plan(edit rng: Rng, has_calendar: Bool) -> Plan {
   Plan { calendar: hotel, terms: random_terms(edit rng, has_calendar), departments, functions }
 }
 
+// Moves each function by up to five days either way, and has it give its original start.
+pub fn move_functions(edit rng: Rng, edit planned: Plan) {
+  var functions = Map<Text, FunctionPlan>()
+  for name, was in planned.functions {
+    starts = was.starts + 12h * (rng.below(21) - 10)
+    functions[name] = FunctionPlan { ..was, starts, original_start: was.starts }
+  }
+
+  planned.functions = functions
+}
+
 // Shuffles the functions' entries together, with a few for one that isn't in the plan.
 pub fn log(edit rng: Rng, planned: Plan) -> List<Entry> {
   var entries = entries_for(edit rng, planned, "gala", FunctionPlan { starts: dinner_time })
