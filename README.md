@@ -36,7 +36,7 @@ the departments, the functions with their menus, and these terms:
 | Term | Meaning |
 |-|-|
 | `cutoffs` | From `hours_before` a function, its guarantee can fall by `allowance_percent` in all, or at 0 only rise. Each cutoff is later than the last, and allows no more. |
-| `consent_hours_before` | From then on, a higher guarantee or more of any meal needs the kitchen's consent. With 0, nothing does. |
+| `consent_hours_before` | From then on, a higher guarantee or more of any meal needs the kitchen's consent. With 0, nothing does, unless the function is postponed. |
 | `overset_percent` | The spare meals to cook on top of the guarantee, which is 0 if it's left out. |
 
 A function may have its own `terms`. They replace the plan's altogether, so an overset that they
@@ -71,9 +71,17 @@ since only the client can say which would go. After a refusal, the request goes 
 
 Only acknowledgments are taken once a function has started.
 
+## Changing the file
+
 The hotel dates each entry when it receives it, and those dates are trusted. A mistyped date or
 number is put right by correcting that entry in the log. A second count wouldn't undo it, since
 every fall uses allowance, even one that undoes a rise.
+
+To move a function, earlier or later, change its `starts`, and give the time that it first had as
+`original_start`. Every deadline then counts back from that, in hours (even 0) or business days.
+Everything else goes by `starts`: the heading, how long entries are taken, and when a request lapses.
+Moving `starts` alone judges the whole log afresh, which can undo a cutoff that had passed, or grant
+a request that the kitchen declined.
 
 ## Business days
 
@@ -150,7 +158,9 @@ Add it to your project with `stet add DIR hotel/banquet`, where DIR is this fold
 `:accept_part(Part { id, guests })`, or call `Function.accept_part(at, id, guests)`.
 
 A `Status` has the deadlines ahead as `next_cutoff` and `consent_needed`, with or without a calendar,
-and a `Function` has methods of those names. `Function.new` takes the calendar after the terms.
+and a `Function` has methods of those names. `Function.new` takes the calendar after the terms, and
+then `original_start`, which is also a field of `FunctionPlan`.
+
 Building a plan or a function from invalid parts panics, so check what you don't trust with
 `Cutoffs.of`, `Weekend.of` and `Terms.needs_calendar`, or read the plan from JSON.
 
@@ -230,17 +240,23 @@ These are proved of each function, for any counts, answers and acknowledgments.
 - A `Function` shows no reduction as available at a time when it would refuse any count.
 - An entry that's refused changes nothing, and no entry changes another function.
 
-Those rules hold wherever the deadlines fall. Two things are proved of finding a deadline: counting
-back from a date ends on a business day, just that many business days earlier, and adding holidays
-never makes it end on a later date. The rest is only tested: taking the hours, days and time from the
-terms, the start's local date, which dates are business days, and the moment that a local time stands
-for. That includes a test around every zone's clock changes from 1800 to 2059.
+Those rules hold wherever the deadlines fall. These are proved of finding a deadline:
+
+- Counting back from a date ends on a business day, just that many business days earlier, and adding
+  holidays never makes it end on a later date.
+- A function that gives its original start has the same cutoff in force, and needs consent, at just
+  the times that it did before it was moved. That leaves out the very first microsecond that a
+  `Moment` can hold, some 18,000 years ago.
+
+The rest is only tested: taking the hours, days and time from the terms, the start's local date,
+which dates are business days, and the moment that a local time stands for. That includes a test
+around every zone's clock changes from 1800 to 2059.
 
 These are proved of `replay`, for any plan, log and time:
 
-- Each function starts with no count, with the plan's start, menu and calendar, and with its own
-  terms or else the plan's. Each entry is passed to its function unchanged, unless it names a
-  function or a department that isn't in the plan.
+- Each function starts with no count, with the plan's start, original start, menu and calendar, and
+  with its own terms or else the plan's. Each entry is passed to its function unchanged, unless it
+  names a function or a department that isn't in the plan.
 - There's a status for each function, in the plan's order. It shows the numbers, the reduction
   available, the deadlines ahead, the waiting or lapsed request, the revisions and each department's
   list, after just the entries that are dated by that time and aren't refused.

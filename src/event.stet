@@ -139,7 +139,12 @@ spec fn is_as_planned(name: Str, state: Function, plan: Plan) -> Bool {
     and state.starts == planned.starts
     and state.menu == planned.menu.keys()
     and state.terms == (planned.terms else plan.terms)
-    and state.schedule == Schedule(planned.terms else plan.terms, planned.starts, plan.calendar)
+    and state.schedule == Schedule(
+      planned.terms else plan.terms,
+      planned.starts,
+      planned.original_start else planned.starts,
+      plan.calendar,
+    )
 }
 
 fn Event.new(plan: Plan) -> Event {

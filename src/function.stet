@@ -7,7 +7,7 @@ import ./numbers { Numbers }
 import ./refusal { Refusal }
 import ./revisions { Revisions }
 import ./rules
-import ./schedule { Schedule, TimedCutoff }
+import ./schedule { Schedule, TimedCutoff, moving_keeps_deadlines }
 import ./terms { Guests, Terms }
 
 // A late count that has an increase, and so waits for the kitchen's answer.
@@ -77,19 +77,32 @@ pub fn Function.new(
   calendar: Calendar? = none,
   original_start: Moment? = none,
 ) -> Function {
+  spec original = original_start else starts
+
   require calendar is not none or not terms.needs_calendar(), "business days need a calendar"
   claim result.starts == starts and result.menu == meals.keys() and result.terms == terms
-  claim result.schedule == Schedule(terms, starts, calendar)
+  claim result.schedule == Schedule(terms, starts, original_start else starts, calendar)
   claim rules.is_blank(result)
 
-  // It has exactly the deadlines that it had before it was moved.
-  claim if original_start is some(original) {
-    harms.has_same_deadlines(result.schedule, starts, Schedule(terms, original, calendar), original)
+  // It has exactly the deadlines that it had before it was moved. The earliest Moment is left out,
+  // since a lead that reaches further back may be clamped to it.
+  claim every at: Moment {
+    if at > harms.earliest_moment {
+      harms.has_same_deadlines(
+        result.schedule,
+        starts,
+        Schedule(terms, original, original, calendar),
+        original,
+        at,
+      )
+    }
+  } by {
+    moving_keeps_deadlines(terms, starts, original, calendar, at)
   }
 
   menu = meals.keys()
   agreed = HeadCount.nobody(menu)
-  schedule = Schedule(terms, starts, calendar)
+  schedule = Schedule(terms, starts, original_start else starts, calendar)
   Function { starts, menu, terms, schedule, agreed, guarantee: Guarantee(), revisions: Revisions() }
 }
 

@@ -4,6 +4,7 @@ import ./random_events
 import ./samples {
   diners, dinner_menu, dinner_time, hotel_terms, in_days, meals, moment, zone_named,
 }
+import ./terms { Cutoff }
 
 // Returns a dinner for 100 guests, of whom 60 chose beef and 30 fish before any cutoff.
 fn booked_dinner() -> Function {
@@ -263,6 +264,28 @@ test "a deadline that a clock change moves past the start never applies" {
     and breakfast.consent_needed(starts - 100h) is none
   breakfast.submit(starts, "first", 100)
   expect breakfast.request is none and breakfast.reduction_available(starts) == 100
+}
+
+test "a deadline of 0 hours stays at the original start" {
+  at_the_start = Terms {
+    cutoffs: [Cutoff { hours_before: 0, allowance_percent: 0 }],
+    consent_hours_before: 0,
+  }
+
+  var dinner = Function(dinner_time + 24h, Set(), at_the_start, original_start: dinner_time)
+  dinner.submit(dinner_time, "first", 100)
+  expect dinner.next_cutoff(dinner_time) == NextCutoff { at: dinner_time, reduction_available: 0 }
+  expect dinner.consent_needed(dinner_time) == :after(dinner_time)
+  expect dinner.would_hold_a_rise(dinner_time + 1us)
+}
+
+test "a function that's brought forward never reaches the deadlines after its new start" {
+  starts = dinner_time - 100h
+  var dinner = Function(starts, Set(), hotel_terms, original_start: dinner_time)
+  dinner.submit(starts, "first", 100)
+  expect dinner.request is none
+  expect dinner.next_cutoff(starts - 1h) is none and dinner.consent_needed(starts - 1h) is none
+  expect dinner.submit(starts + 1us, "second", 100) fails :already_started
 }
 
 fn Function.fall_if_canceled(take self, at: Moment) -> Int {

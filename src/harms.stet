@@ -70,25 +70,21 @@ pub spec fn was_accepted(log: [Entry], name: Str, revision: Revision) -> Bool {
   }
 }
 
-const earliest_moment = Moment.epoch() - 1us * (1 << 59)
+pub const earliest_moment = Moment.epoch() - 1us * (1 << 59)
 
-// Moving a function changes neither when consent is needed, nor which cutoff is in force when. The
-// earliest Moment is left out, since a lead that reaches further back may be clamped to it.
+// Moving a function changes neither whether consent is needed at a time, nor the cutoff in force.
 pub spec fn has_same_deadlines(
   moved: Schedule,
   starts: Moment,
   before: Schedule,
   original_start: Moment,
+  at: Moment,
 ) -> Bool {
-  every at: Moment {
-    if at > earliest_moment {
-      moved.needs_consent(starts - at) == before.needs_consent(original_start - at)
-        and match (moved.cutoff_at(starts - at), before.cutoff_at(original_start - at)) {
-          (some(now), some(was)) => starts - now.lead == original_start - was.lead
-            and now.allowance_percent == was.allowance_percent
-          (none, none) => true
-          else => false
-        }
+  moved.needs_consent(starts - at) == before.needs_consent(original_start - at)
+    and match (moved.cutoff_at(starts - at), before.cutoff_at(original_start - at)) {
+      (some(now), some(was)) => starts - now.lead == original_start - was.lead
+        and now.allowance_percent == was.allowance_percent
+      (none, none) => true
+      else => false
     }
-  }
 }

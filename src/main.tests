@@ -1038,3 +1038,12 @@ test "a function that's brought forward keeps both kinds of deadline" with scena
 
     """
 }
+
+test "a null original start is left out, and a malformed one is invalid" with scenarios {
+  input = beef_and_fish([late_swap])
+  with_null = input.replace(`"menu"`, `"original_start": null, "menu"`)
+  expect report_for(with_null) == report_for(input)
+
+  malformed = with_null.replace("null", each(`"x"`, `"2027-06-12"`, "0"))
+  expect_invalid(malformed, `original_start": must be a date and time`)
+}

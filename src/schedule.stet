@@ -1,9 +1,12 @@
 // When the deadlines in the terms fall for one function.
 //
 // Each is kept as its lead, the time from it to the start, since `hours_before` can reach further
-// back than a Moment does.
+// back than a Moment does. A lead is negative if the deadline falls after the start.
 import ./calendar { Calendar }
+import ./harms
 import ./terms { Deadline, Guests, Percent, Terms }
+
+part proofs/schedule
 
 pub data TimedCutoff { lead: Duration, allowance_percent: Percent }
 
@@ -13,13 +16,19 @@ pub type Schedule {
 }
   claim are_in_time_order(@cutoffs) and never_loosen(@cutoffs)
 
-internal fn Schedule.new(terms: Terms, starts: Moment, hotel: Calendar?) -> Schedule {
+// The deadlines count back from `original_start`, which is `starts` unless the function was moved.
+internal fn Schedule.new(
+  terms: Terms,
+  starts: Moment,
+  original_start: Moment,
+  hotel: Calendar?,
+) -> Schedule {
   proved require hotel is not none or not terms.needs_calendar()
-  spec listed = timed_cutoffs(terms, starts, hotel)
+  spec listed = timed_cutoffs(terms, starts, original_start, hotel)
 
   claim never panics
   claim terminates
-  claim result.consent_lead == lead_of(terms.consent_deadline(), starts, hotel)
+  claim result.consent_lead == lead_of(terms.consent_deadline(), starts, original_start, hotel)
   claim are_those_not_ignored(result.cutoffs, listed)
 
   // Once a cutoff has passed, the one in force is that one, or one that's listed after it.
@@ -28,34 +37,44 @@ internal fn Schedule.new(terms: Terms, starts: Moment, hotel: Calendar?) -> Sche
   }
 
   Schedule {
-    cutoffs: without_ignored(timed_cutoffs(terms, starts, hotel)),
-    consent_lead: lead_of(terms.consent_deadline(), starts, hotel),
+    cutoffs: without_ignored(timed_cutoffs(terms, starts, original_start, hotel)),
+    consent_lead: lead_of(terms.consent_deadline(), starts, original_start, hotel),
   }
 }
 
-fn timed_cutoffs(terms: Terms, starts: Moment, hotel: Calendar?) -> List<TimedCutoff> {
+fn timed_cutoffs(
+  terms: Terms,
+  starts: Moment,
+  original_start: Moment,
+  hotel: Calendar?,
+) -> List<TimedCutoff> {
   proved require hotel is not none or not terms.needs_calendar()
   claim result.size == terms.cutoffs.size and never_loosen(result)
   claim every i, cutoff in terms.cutoffs {
-    result[i].lead == lead_of(cutoff.deadline(), starts, hotel)
+    result[i].lead == lead_of(cutoff.deadline(), starts, original_start, hotel)
       and result[i].allowance_percent == cutoff.allowance_percent
   }
 
   terms.cutoffs.map(cutoff => TimedCutoff {
-    lead: lead_of(cutoff.deadline(), starts, hotel),
+    lead: lead_of(cutoff.deadline(), starts, original_start, hotel),
     allowance_percent: cutoff.allowance_percent,
   })
 }
 
-fn lead_of(deadline: Deadline, starts: Moment, hotel: Calendar?) -> Duration {
+fn lead_of(
+  deadline: Deadline,
+  starts: Moment,
+  original_start: Moment,
+  hotel: Calendar?,
+) -> Duration {
   proved require hotel is not none or deadline is :hours(_)
   claim never panics
   claim terminates
-  claim if deadline is :hours(count) { result == 1h * count }
+  claim if deadline is :hours(count) { result == (starts - original_start) + 1h * count }
 
   match deadline {
-    :hours(count) => 1h * count
-    :business_days(count, by) => starts - (hotel else never).deadline(starts, count, by)
+    :hours(count) => (starts - original_start) + 1h * count
+    :business_days(count, by) => starts - (hotel else never).deadline(original_start, count, by)
   }
 }
 

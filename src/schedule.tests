@@ -2,7 +2,7 @@ import ./samples {
   dinner_time, five_percent, hotel_terms, in_days, moment, new_york, rise_only, ten_percent, timed,
 }
 
-fn hotel_schedule() -> Schedule { Schedule(hotel_terms, dinner_time, none) }
+fn hotel_schedule() -> Schedule { Schedule(hotel_terms, dinner_time, dinner_time, none) }
 
 test "a cutoff is in force from just after its time" {
   expect hotel_schedule().cutoff_at(336h) is none
@@ -34,7 +34,7 @@ fn mixed_cutoffs(starts: Str) -> List<(Int, Percent)> {
     consent_hours_before: 0,
   }
 
-  Schedule(mixed, moment(starts), new_york()).cutoffs
+  Schedule(mixed, moment(starts), moment(starts), new_york()).cutoffs
     .map(each => (each.lead / 1h, each.allowance_percent))
 }
 
@@ -46,6 +46,7 @@ test mixed_cutoffs {
 }
 
 test "hours can reach back before the earliest moment" {
-  ancient = Schedule(Terms { cutoffs: [], consent_hours_before: 1 << 56 }, dinner_time, none)
+  ancient =
+    Schedule(Terms { cutoffs: [], consent_hours_before: 1 << 56 }, dinner_time, dinner_time, none)
   expect ancient.needs_consent(dinner_time - Moment.from_seconds(-576_460_752_304))
 }

@@ -1,4 +1,4 @@
-// The hotel's terms. Their times count back from the start of each function.
+// The hotel's terms. Their times count back from the original start of each function.
 import ./calendar { BusinessDays }
 import ./local_time { ClockTime }
 
