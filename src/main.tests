@@ -1047,3 +1047,55 @@ test "a null original start is left out, and a malformed one is invalid" with sc
   malformed = with_null.replace("null", each(`"x"`, `"2027-06-12"`, "0"))
   expect_invalid(malformed, `original_start": must be a date and time`)
 }
+
+fn sign_off(department: Str, revision: Int, cook_for: Str) -> Text {
+  fields = "\"department\": \"{department}\", \"revision\": {revision}, \"cook_for\": {cook_for}"
+  entry("05-03T10", `"acknowledge": {` + fields + "}")
+}
+
+test "correcting a count refuses the acknowledgment of the old number" with scenarios {
+  mistyped = entry("05-01T10", `"count": {"id": "a", "guests": 120}`)
+  input = dinner_file("[]", [mistyped, sign_off("kitchen", 1, "120")])
+  expect report_for(input).contains("Unacknowledged: nothing\n")
+
+  corrected = input.replace(`"guests": 120`, `"guests": 210`)
+  refusals = ["log[1] was refused: revision 1 says to cook for 210, not 120"]
+  output = report_despite(refusals, corrected, friday)
+  expect output.contains("Unacknowledged: kitchen (revision 1)\n")
+}
+
+test "cook_for is the named revision's number with its overset, or is left out" with scenarios {
+  terms = terms_with(usual_cutoffs, `"consent_hours_before": 72, "overset_percent": 10`)
+  dinner = `"Dinner": {"starts": "2027-06-12T18:00:00Z"}`
+  input = event_file(plan_with(terms, dinner, `["kitchen", "service", "billing"]`), [
+    two_hundred,
+    entry("05-02T10", `"count": {"id": "b", "guests": 210}`),
+    sign_off("kitchen", 1, "200"),
+    sign_off("service", 1, "220"),
+    each(
+      sign_off("billing", 2, "null"),
+      entry("05-03T12", `"acknowledge": {"department": "billing", "revision": 2}`),
+    ),
+  ])
+
+  refusals = ["log[2] was refused: revision 1 says to cook for 220, not 200"]
+  expect report_despite(refusals, input, "--at 2027-05-04T10:00:00Z") == """
+    As of 2027-05-04T10:00:00Z
+
+    Dinner, starting 2027-06-12T18:00:00Z
+      Guaranteed: 210 (210 expected)
+      Cook for: 231 (231 unassigned)
+      Reduction available: 210
+      Awaiting consent: nothing
+      Unacknowledged: kitchen (revisions 1 to 2), service (revision 2)
+        Revision                Issued  Expected  Guaranteed  Cook for
+               1  2027-05-01T10:00:00Z       200         200       220
+               2  2027-05-02T10:00:00Z       210         210       231
+
+    """
+}
+
+test "a negative or fractional cook_for is invalid" with scenarios {
+  input = beef_and_fish([sign_off("kitchen", 1, each("-1", "200.5", `"200"`))])
+  expect_invalid(input, `cook_for": must be`)
+}
