@@ -42,6 +42,7 @@ pub type Action = event.Action
 pub type Count = event.Count
 pub type Part = event.Part
 pub type Acknowledgment = event.Acknowledgment
+pub type MealCount = terms.MealCount
 pub type Refusal = refusal.Refusal
 
 // How a function stands.

@@ -7,7 +7,7 @@ import ./refusal { Refusal }
 import ./rules
 import ./schedule { Schedule }
 import ./status { Status }
-import ./terms { Guests, Terms }
+import ./terms { Guests, MealCount, Terms }
 
 part proofs/event
 
@@ -51,7 +51,8 @@ pub Count is Json { null_is_none = false }
 // The part of a request that the kitchen accepts. `guests` is the new total, not the number added.
 pub data Part { id: Text, guests: Guests }
 
-pub data Acknowledgment { department: Text, revision: Int }
+// `cook_for` is the number that the department saw, which has to be the revision's.
+pub data Acknowledgment { department: Text, revision: Int, cook_for: MealCount? = none }
 
 type Event { departments: Set<Text>, functions: Map<Text, Function> }
 
@@ -185,9 +186,9 @@ fn Event.record(edit self, entry: Entry) {
     :accept(id) => target.accept(entry.at, id)
     :accept_part(Part { id, guests }) => target.accept_part(entry.at, id, guests)
     :decline(id) => target.decline(entry.at, id)
-    :acknowledge(Acknowledgment { department, revision }) => {
+    :acknowledge(Acknowledgment { department, revision, cook_for }) => {
       if not @departments.has(department) { fail Refusal.unknown_department(department) }
-      target.acknowledge(entry.at, department, revision)
+      target.acknowledge(entry.at, department, revision, cook_for)
     }
   }
 }

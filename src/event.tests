@@ -175,7 +175,8 @@ test "a replay agrees with the plain model for any calendar, terms, functions an
   var rng = random.new(seed)
   var plan = random_events.plan(edit rng, has_calendar: each(false, true))
   if each(false, true) { random_events.move_functions(edit rng, edit plan) }
-  log = random_events.log(edit rng, plan)
+  var log = random_events.log(edit rng, plan)
+  if each(false, true) { random_events.add_cook_for(edit rng, plan, edit log) }
   var times: List<Moment> = [dinner_time + 900_000h]
   for offset in [-1us, 0us, 0us, 1us] { times.push(log[rng.below(log.size)].at + offset) }
   expect_agreement(plan, log, times)

@@ -8,7 +8,7 @@ import ./refusal { Refusal }
 import ./revisions { Revisions }
 import ./rules
 import ./schedule { Schedule, TimedCutoff, moving_keeps_deadlines }
-import ./terms { Guests, Terms }
+import ./terms { Guests, MealCount, Terms }
 
 // A late count that has an increase, and so waits for the kitchen's answer.
 pub data Request { id: Text, at: Moment, count: HeadCount }
@@ -324,13 +324,25 @@ pub fn Function.decline(edit self, at: Moment, id: Str) fails Refusal {
   @settle(at, @agreed, wanted_guarantee: @guarantee.guests)
 }
 
-// This may come after the start, and in any order, since it doesn't affect the numbers.
-pub fn Function.acknowledge(edit self, at: Moment, department: Str, revision: Int) fails Refusal {
+// This may come after the start, and in any order, since it doesn't affect the numbers. `cook_for`
+// is the number that the department saw, which has to be the revision's.
+pub fn Function.acknowledge(
+  edit self,
+  at: Moment,
+  department: Str,
+  revision: Int,
+  cook_for: MealCount? = none,
+) fails Refusal {
   claim if fails { identical(self, old self) }
   claim identical(self, Function { ..old self, revisions: @revisions })
-  claim succeeds == rules.can_acknowledge(old self, at, revision)
+  claim succeeds == rules.can_acknowledge(old self, at, revision, cook_for)
   claim if succeeds {
     rules.took_acknowledgment(old self, self, department, revision)
+  }
+
+  // A department is never taken to have acknowledged another number than the one that it saw.
+  claim if succeeds and cook_for is some(seen) {
+    every each in @revisions.issued { each.number != revision or each.numbers.prepare == seen }
   }
 
   @revisions.acknowledge(at, department, revision)

@@ -152,7 +152,13 @@ fn Model.objections_to(self, entry: Entry) -> List<Refusal> {
       }
 
       issued = @versions.count(version => version.at <= entry.at)
-      if not (1 <= seen.revision <= issued) { reasons.push(:not_issued(seen.revision)) }
+      if not (1 <= seen.revision <= issued) {
+        reasons.push(:not_issued(seen.revision))
+      } else if seen.cook_for is some(given) {
+        actual = @prepare(@versions[seen.revision - 1].guarantee)
+        if given != actual { reasons.push(:wrong_cook_for(seen.revision, actual, given)) }
+      }
+
       return reasons
     }
   }

@@ -72,6 +72,29 @@ pub fn log(edit rng: Rng, planned: Plan) -> List<Entry> {
   entries
 }
 
+// Has most acknowledgments give a number to cook for: their revision's, one that's near it, its
+// guarantee, or the latest revision's.
+pub fn add_cook_for(edit rng: Rng, planned: Plan, edit entries: List<Entry>) {
+  objections = model.objections(planned, entries)
+  for name, _ in planned.functions {
+    var plain = Model { plan: planned, name }
+    for i, edit entry in entries {
+      if entry.function != name { continue }
+      if objections[i].is_empty() { plain.apply(entry) }
+      if edit entry.action is :acknowledge(seen) {
+        guarantee = plain.versions.get(seen.revision - 1)?.guarantee else 0
+        seen.cook_for = match rng.below(6) {
+          0 => none
+          1 => max(plain.prepare(guarantee) + rng.below(3) - 1, 0)
+          2 => guarantee
+          3 => plain.prepare(plain.guarantee())
+          else => plain.prepare(guarantee)
+        }
+      }
+    }
+  }
+}
+
 fn random_calendar(edit rng: Rng, zone: Str, around: Moment) -> Calendar {
   weekend = List.filled_by(rng.below(4), _ => Weekday.all[rng.below(7)])
   holidays = List.filled_by(rng.below(5), _ => time.date(around - 24h * rng.below(10)))
@@ -220,4 +243,21 @@ test "random logs have parts that are taken, and parts that are refused for thei
   expect outcomes.count(reasons => reasons is [:part_too_small(_)]) >= 10
   expect outcomes.count(reasons => reasons is [:part_too_large(_)]) >= 10
   expect outcomes.count(reasons => reasons is [:more_choices_than_guests]) >= 5
+}
+
+test "random logs have numbers to cook for that are right, and ones that are wrong" {
+  var rng = random.new(1), outcomes = List<List<Refusal>>()
+  for _ in 0..40 {
+    planned = plan(edit rng, has_calendar: false)
+    var entries = log(edit rng, planned)
+    add_cook_for(edit rng, planned, edit entries)
+    for i, reasons in model.objections(planned, entries) {
+      if entries[i].action is :acknowledge(seen) and seen.cook_for is not none {
+        outcomes.push(reasons)
+      }
+    }
+  }
+
+  expect outcomes.count(reasons => reasons.is_empty()) >= 50
+  expect outcomes.count(reasons => reasons is [:wrong_cook_for(..)]) >= 20
 }

@@ -13,6 +13,7 @@ pub type Refusal =
   | out_of_order(latest: Moment)
   | already_started
   | not_issued(revision: Int)
+  | wrong_cook_for(revision: Int, issued: Int, seen: Int)
 
 pub Refusal is Shown {
   fn text(self) -> LogLine {
@@ -28,6 +29,8 @@ pub Refusal is Shown {
       :out_of_order(latest) => "the function already has a later count or answer, at {latest}"
       :already_started => "the function had already started"
       :not_issued(revision) => "revision {revision} hadn't been issued"
+      :wrong_cook_for(revision, issued, seen) =>
+        "revision {revision} says to cook for {issued}, not {seen}"
     }
   }
 }

@@ -4,14 +4,14 @@ import ./event { Entry }
 import ./function { Function, Request }
 import ./head_count { HeadCount, is_valid_count }
 import ./refusal { Refusal }
-import ./terms { Guests }
+import ./terms { Guests, MealCount }
 
 pub spec fn can_take(state: Function, entry: Entry) -> Bool {
   match entry.action {
     :count(count) => can_count(state, entry.at, count.id, count.guests, count.meals)
     :accept(id) | :decline(id) => can_answer(state, entry.at, id)
     :accept_part(part) => can_accept_part(state, entry.at, part.id, part.guests)
-    :acknowledge(seen) => can_acknowledge(state, entry.at, seen.revision)
+    :acknowledge(seen) => can_acknowledge(state, entry.at, seen.revision, seen.cook_for)
   }
 }
 
@@ -191,8 +191,15 @@ pub spec fn only_issued(before: Function, after: Function) -> Bool {
   }
 }
 
-pub spec fn can_acknowledge(state: Function, at: Moment, number: Int) -> Bool {
-  state.revisions.issued.get(number - 1) is some(revision) and revision.at <= at
+pub spec fn can_acknowledge(
+  state: Function,
+  at: Moment,
+  number: Int,
+  cook_for: MealCount?,
+) -> Bool {
+  state.revisions.issued.get(number - 1) is some(revision)
+    and revision.at <= at
+    and (cook_for is none or cook_for == revision.numbers.prepare)
 }
 
 pub spec fn took_acknowledgment(

@@ -3,6 +3,7 @@ import ./calendar { BusinessDays }
 import ./local_time { ClockTime }
 
 pub type Guests = Size
+pub type MealCount = Int where it >= 0  // With the overset, it can be more than any Guests.
 pub type Hours = Size
 pub type Percent = Decimal(2) where 0 <= it <= 100
 
