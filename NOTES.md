@@ -31,6 +31,7 @@
     does.
 17. A function that gives its original start has exactly the deadlines that it had before it was
     moved.
+18. An acknowledgment that gives `cook_for` is never taken for a revision with another number.
 
 ## Other rules
 - A count takes effect when it's dated, and the date is trusted. So one that's dated before the
@@ -43,7 +44,8 @@
 - For each function, a cutoff is ignored if one that's listed after it falls no later.
 - The reduction shown for after the next cutoff leaves out entries that are dated after the report.
 - A function's own terms replace the plan's altogether.
-- A `null` calendar, `original_start`, function's terms or part of a deadline counts as left out.
+- A `null` calendar, `original_start`, `cook_for`, function's terms or part of a deadline counts as
+  left out.
 - Zones and weekdays are spelled exactly, as in "America/New_York" and "saturday".
 - A time in a refusal's message is in UTC, even with a calendar, since it isn't part of the report.
 - An allowance is a percentage of the guarantee that stood at the cutoff, rounded down. What one

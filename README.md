@@ -69,6 +69,10 @@ unless the number is above the guarantee and no more than was asked for, so a re
 changes meals has no part to accept. It's also refused if the request's meal choices outnumber it,
 since only the client can say which would go. After a refusal, the request goes on waiting.
 
+An acknowledgment may give `cook_for`, the number that the department saw, as in
+`{"acknowledge": {"department": "kitchen", "revision": 1, "cook_for": 210}}`. It's refused if that
+revision has another number to cook for.
+
 Only acknowledgments are taken once a function has started.
 
 ## Changing the file
@@ -76,6 +80,12 @@ Only acknowledgments are taken once a function has started.
 The hotel dates each entry when it receives it, and those dates are trusted. A mistyped date or
 number is put right by correcting that entry in the log. A second count wouldn't undo it, since
 every fall uses allowance, even one that undoes a rise.
+
+After an edit to an entry, the terms or the calendar, every revision is worked out afresh. An
+acknowledgment that gives `cook_for` is refused if its revision's number to cook for has changed.
+**Nothing else notices an edit.** If you correct an accepted request from 230 to 320, the kitchen is
+bound to 320. If you correct only the meals, every acknowledgment stands. So take out the
+acknowledgments and answers that an edit affects, and ask for them again.
 
 To move a function, earlier or later, change its `starts`, and give the time that it first had as
 `original_start`. Every deadline then counts back from that, in hours (even 0) or business days.
@@ -155,7 +165,8 @@ Add it to your project with `stet add DIR hotel/banquet`, where DIR is this fold
 `replay` in [banquet.stet](banquet.stet). To follow one function as its entries arrive, use
 [`Function`](src/function.stet). Neither reads the clock or any file. A `Count` and a call of
 `Function.submit` can both leave out `meals`. To accept a part, log
-`:accept_part(Part { id, guests })`, or call `Function.accept_part(at, id, guests)`.
+`:accept_part(Part { id, guests })`, or call `Function.accept_part(at, id, guests)`. An
+`Acknowledgment` and a call of `Function.acknowledge` can both give `cook_for`.
 
 A `Status` has the deadlines ahead as `next_cutoff` and `consent_needed`, with or without a calendar,
 and a `Function` has methods of those names. `Function.new` takes the calendar after the terms, and
@@ -200,8 +211,8 @@ fn main() {
 
 Every proof takes the log on trust. So a backdated count can get around a cutoff or the kitchen's
 consent. A count that's dated after the report can block a reduction that the report shows. And if
-you correct an entry, the revisions are worked out afresh but the acknowledgments stay, so a
-department can seem to have acknowledged numbers that it never saw.
+you [change the file](#changing-the-file), the acknowledgments and answers stay, so a department can
+seem to have acknowledged or accepted numbers that it never saw.
 
 These are proved of each function, for any counts, answers and acknowledgments.
 [src/rules.stet](src/rules.stet) says exactly which entries are taken, and what each one does.
@@ -236,7 +247,8 @@ These are proved of each function, for any counts, answers and acknowledgments.
 - An entry issues one revision if it changes the numbers, and otherwise none. That revision holds the
   new numbers and bears the entry's time, and no later entry rewrites it.
 - Only a department's own acknowledgment takes a revision off its list. An acknowledgment is taken
-  exactly when the revision that it names comes earlier in the log, and is dated no later.
+  exactly when the revision that it names comes earlier in the log, is dated no later, and has the
+  number to cook for that it gives, if it gives one.
 - A `Function` shows no reduction as available at a time when it would refuse any count.
 - An entry that's refused changes nothing, and no entry changes another function.
 

@@ -345,7 +345,7 @@ pub fn Function.acknowledge(
     every each in @revisions.issued { each.number != revision or each.numbers.prepare == seen }
   }
 
-  @revisions.acknowledge(at, department, revision)
+  @revisions.acknowledge(at, department, revision, cook_for)
 }
 
 fn Function.requested_count(self, at: Moment, id: Str) -> HeadCount {

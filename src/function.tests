@@ -228,6 +228,13 @@ test "an accepted request's revision can't be acknowledged before the acceptance
   expect dinner.acknowledge(dinner_time - 20h, "kitchen", 2) succeeds
 }
 
+test "an acknowledgment can give the largest number that there is to cook for" {
+  var dinner = Function(dinner_time, Set(), Terms { ..hotel_terms, overset_percent: 100 })
+  dinner.submit(dinner_time - 400h, "first", 1 << 56)
+  expect dinner.acknowledge(dinner_time, "kitchen", 1, cook_for: 1 << 57) succeeds
+  expect dinner.acknowledge(dinner_time, "kitchen", 1, cook_for: 1 << 56) fails :wrong_cook_for(..)
+}
+
 test "an acknowledgment that's dated far in the future doesn't block later counts" {
   var dinner = booked_dinner()
   dinner.acknowledge(dinner_time + 900_000h, "kitchen", 1)

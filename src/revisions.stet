@@ -1,6 +1,7 @@
 // The versions of a function's numbers, and how many of them each department has acknowledged.
 import ./numbers { Numbers }
 import ./refusal { Refusal }
+import ./terms { MealCount }
 
 pub data Revision { number: Int, at: Moment, numbers: Numbers }
 
@@ -39,9 +40,18 @@ internal fn Revisions.issue(edit self, at: Moment, take numbers: Numbers) {
 }
 
 // A revision holds all of the numbers, so acknowledging it covers the ones before it too.
-internal fn Revisions.acknowledge(edit self, at: Moment, department: Str, number: Int) {
+internal fn Revisions.acknowledge(
+  edit self,
+  at: Moment,
+  department: Str,
+  number: Int,
+  cook_for: MealCount? = none,
+) {
   claim if fails { identical(self, old self) }
-  claim succeeds == (1 <= number <= @issued.size and @issued[number - 1].at <= at)
+  claim succeeds
+    == (1 <= number <= @issued.size
+      and @issued[number - 1].at <= at
+      and (cook_for is none or cook_for == @issued[number - 1].numbers.prepare))
   claim @issued == old @issued
   claim if succeeds {
     @acknowledged_by(department) == max(number, (old self).acknowledged_by(department))
@@ -53,5 +63,11 @@ internal fn Revisions.acknowledge(edit self, at: Moment, department: Str, number
 
   was_issued = 1 <= number <= @issued.size and @issued[number - 1].at <= at
   if not was_issued { fail Refusal.not_issued(number) }
+
+  prepare = @issued[number - 1].numbers.prepare
+  if cook_for is some(seen) and seen != prepare {
+    fail Refusal.wrong_cook_for(number, prepare, seen)
+  }
+
   @acknowledged[department] = max(number, @acknowledged_by(department))
 }

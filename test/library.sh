@@ -39,3 +39,34 @@ END
 
 printed=$(stet run)
 [ "$printed" = "210 210" ] || { echo "expected '210 210', but got '$printed'"; exit 1; }
+
+# It can give an original start and the number that a department saw, in both ways too.
+cat > src/main.stet <<'END'
+import hotel/banquet { Acknowledgment, Count, Entry, Function, FunctionPlan, Plan, Terms }
+
+fn main() {
+  at = Clock.now()
+  terms = Terms { cutoffs: [], consent_hours_before: 72 }
+  var lunch = Function(at + 100h, Set(), terms, original_start: at + 1h)
+  lunch.submit(at, "a", 230)
+  lunch.accept(at, "a")
+  lunch.acknowledge(at, "kitchen", 1, cook_for: 200) catch reason { Console.print("{reason}") }
+
+  moved = FunctionPlan { starts: at + 100h, original_start: at + 1h }
+  seen = Acknowledgment { department: "kitchen", revision: 1, cook_for: 320 }
+  log = [
+    Entry { at, function: "Lunch", action: :count(Count { id: "a", guests: 230 }) },
+    Entry { at, function: "Lunch", action: :accept("a") },
+    Entry { at, function: "Lunch", action: :acknowledge(seen) },
+  ]
+
+  functions: Map<Text, FunctionPlan> = Map.of_pairs([("Lunch", moved)])
+  plan = Plan { terms, departments: Set.of(["kitchen"]), functions }
+  _ = banquet.replay(plan, log, at, (_, reason) => Console.print("{reason}"))
+}
+END
+
+printed=$(stet run)
+expected="revision 1 says to cook for 230, not 200
+revision 1 says to cook for 230, not 320"
+[ "$printed" = "$expected" ] || { echo "expected '$expected', but got '$printed'"; exit 1; }
