@@ -1099,3 +1099,26 @@ test "a negative or fractional cook_for is invalid" with scenarios {
   input = beef_and_fish([sign_off("kitchen", 1, each("-1", "200.5", `"200"`))])
   expect_invalid(input, `cook_for": must be`)
 }
+
+test "a request is taken back by the agreed count with its meals, and not without" with scenarios {
+  input = beef_and_fish([
+    entry("06-10T10", `"count": {"id": "b", "guests": 230, "meals": {"beef": 120, "fish": 110}}`),
+    entry("06-10T11", `"count": {"id": "c", "guests": 200}`),
+    entry("06-10T12", `"count": {"id": "d", "guests": 200, "meals": {"beef": 120, "fish": 80}}`),
+  ]).replace(`{"hours_before": 168, "allowance_percent": 5}`, usual_cutoffs)
+
+  refusals = ["log[2] was refused: there are more meal choices (230) than guests (200)"]
+  expect report_despite(refusals, input, "--at 2027-06-11T10:00:00Z") == """
+    As of 2027-06-11T10:00:00Z
+
+    Dinner, starting 2027-06-12T18:00:00Z
+      Guaranteed: 200 (200 expected)
+      Cook for: 200 (120 beef, 80 fish, 0 unassigned)
+      Reduction available: 0
+      Awaiting consent: nothing
+      Unacknowledged: kitchen (revision 1)
+        Revision                Issued  Expected  Guaranteed  Cook for  beef  fish
+               1  2027-05-01T10:00:00Z       200         200       200   120    80
+
+    """
+}
