@@ -75,7 +75,8 @@ test "a request that wouldn't raise the guarantee can't be accepted in part" {
 test "a part is refused if the request's choices outnumber it, even within the overset" {
   var dinner = booked_dinner()
   dinner.submit(dinner_time - 24h, "more", 130, meals(70, 50))
-  expect dinner.accept_part(dinner_time, "more", each(110, 119)) fails :more_choices_than_guests
+  expect dinner.accept_part(dinner_time, "more", 110) fails :more_choices_than_guests(120, 110)
+  expect dinner.accept_part(dinner_time, "more", 119) fails :more_choices_than_guests(120, 119)
   expect dinner.numbers() == booked_dinner().numbers()
 
   dinner.accept_part(dinner_time, "more", 120)
@@ -135,7 +136,7 @@ test "a count with no meals repeats the waiting choices, or else the agreed ones
   expect dinner.agreed == diners(104, beef: 60, fish: 30)
 
   dinner.submit(dinner_time - 24h, "more fish", 110, meals(60, 45))
-  expect dinner.submit(dinner_time - 23h, "too few", 104) fails :more_choices_than_guests
+  expect dinner.submit(dinner_time - 23h, "too few", 104) fails :more_choices_than_guests(105, 104)
   dinner.submit(dinner_time - 23h, "just enough", 105)
   expect dinner.request?.count == diners(105, beef: 60, fish: 45)
 

@@ -11,13 +11,14 @@ test "a meal has to be on the menu" {
 
 test "there can't be more choices than guests" {
   expect diners(10, beef: 6, fish: 4).guests == 10
-  expect diners(10, beef: 6, fish: 5) fails :more_choices_than_guests
+  expect diners(10, beef: 6, fish: 5) fails :more_choices_than_guests(11, 10)
 }
 
 test "choices whose total is too large for an Int are refused" {
   menu = List.filled_by(200, i => "meal {i}")
   most: Guests = 1 << 56
-  expect HeadCount(menu, most, Map.of(menu, meal => (meal, most))) fails :more_choices_than_guests
+  expect HeadCount(menu, most, Map.of(menu, meal => (meal, most)))
+    fails :more_choices_than_guests(14_411_518_807_585_587_200, 72_057_594_037_927_936)
 }
 
 test "holding a count back drops each increase, and cuts only the meals that don't fit" {

@@ -143,7 +143,7 @@ test "repeated choices can't outnumber the guests, and empty meals clear them" w
 
   with_tool(() => {
     run = run_command(friday, input: input)
-    expect run.stderr == "banquet: log[1] was refused: there are more meal choices than guests\n"
+    expect run.stderr == "banquet: log[1] was refused: there are more meal choices (200) than guests (195)\n"
     expect run.exit_code == 1 and run.stdout == """
       As of 2027-06-11T12:00:00Z
 
@@ -906,7 +906,7 @@ test "a part that the request's choices outnumber is refused, and changes nothin
   request =
     entry("06-10T09", `"count": {"id": "b", "guests": 230, "meals": {"beef": 130, "fish": 100}}`)
   input = overset_dinner([request, part_entry("06-10T10", "b", 210)])
-  refusals = ["log[2] was refused: there are more meal choices than guests"]
+  refusals = ["log[2] was refused: there are more meal choices (230) than guests (210)"]
   expect report_despite(refusals, input, friday) == report_for(overset_dinner([request]))
 }
 

@@ -132,7 +132,8 @@ fn Model.objections_to(self, entry: Entry) -> List<Refusal> {
       }
 
       meals = @meals_of(count)
-      if meals.values().sum() > count.guests { reasons.push(:more_choices_than_guests) }
+      chosen = meals.values().sum()
+      if chosen > count.guests { reasons.push(:more_choices_than_guests(chosen, count.guests)) }
       for meal, _ in meals {
         if not @plan.functions[@name].menu.has(meal) { reasons.push(:unknown_meal(meal)) }
       }
@@ -142,7 +143,8 @@ fn Model.objections_to(self, entry: Entry) -> List<Refusal> {
       asked = request.order
       if part.guests <= @guarantee() { reasons.push(:part_too_small(@guarantee())) }
       if part.guests > asked.guests { reasons.push(:part_too_large(asked.guests)) }
-      if asked.meals.sum(meal => meal.1) > part.guests { reasons.push(:more_choices_than_guests) }
+      chosen = asked.meals.sum(meal => meal.1)
+      if chosen > part.guests { reasons.push(:more_choices_than_guests(chosen, part.guests)) }
     } else {
       reasons.push(:not_awaiting(part.id))
     }

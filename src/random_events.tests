@@ -242,7 +242,7 @@ test "random logs have parts that are taken, and parts that are refused for thei
   expect outcomes.count(reasons => reasons.is_empty()) >= 30
   expect outcomes.count(reasons => reasons is [:part_too_small(_)]) >= 10
   expect outcomes.count(reasons => reasons is [:part_too_large(_)]) >= 10
-  expect outcomes.count(reasons => reasons is [:more_choices_than_guests]) >= 5
+  expect outcomes.count(reasons => reasons is [:more_choices_than_guests(..)]) >= 5
 }
 
 test "random logs have numbers to cook for that are right, and ones that are wrong" {

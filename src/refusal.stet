@@ -5,7 +5,7 @@ pub type Refusal =
   | unknown_function(Text)
   | unknown_department(Text)
   | unknown_meal(Text)
-  | more_choices_than_guests
+  | more_choices_than_guests(choices: i128, guests: Guests)  // The total may not fit in an Int.
   | repeated_id(Text)
   | not_awaiting(id: Text)
   | part_too_small(guarantee: Guests)
@@ -21,7 +21,8 @@ pub Refusal is Shown {
       :unknown_function(name) => "the plan has no function named {name}"
       :unknown_department(name) => "the plan has no department named {name}"
       :unknown_meal(name) => "the menu has no meal named {name}"
-      :more_choices_than_guests => "there are more meal choices than guests"
+      :more_choices_than_guests(choices, guests) =>
+        "there are more meal choices ({choices}) than guests ({guests})"
       :repeated_id(id) => "the function already has a count with the id {id}"
       :not_awaiting(id) => "count {id} isn't awaiting consent"
       :part_too_small(guarantee) => "the part isn't above the guarantee of {guarantee}"

@@ -6,7 +6,6 @@ test message {
   :unknown_function("gala")  => "the plan has no function named gala"
   :unknown_department("spa") => "the plan has no department named spa"
   :unknown_meal("soup")      => "the menu has no meal named soup"
-  :more_choices_than_guests  => "there are more meal choices than guests"
   :repeated_id("d1")         => "the function already has a count with the id d1"
   :not_awaiting("d1")        => "count d1 isn't awaiting consent"
   :part_too_small(200)       => "the part isn't above the guarantee of 200"
@@ -17,3 +16,6 @@ test message {
 
 expect message(:out_of_order(dinner_time))
   == "the function already has a later count or answer, at 2027-06-12T18:00:00.000Z"
+
+expect message(:more_choices_than_guests(230, 200))
+  == "there are more meal choices (230) than guests (200)"
