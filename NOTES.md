@@ -1,12 +1,5 @@
 # Notes
 
-## Open questions for the owner
-- What should happen when a request's meal choices outnumber the part that the kitchen accepts, as
-  with 130 beef and 100 fish for a part of 210? The choices come with the part, but then they can't
-  add up (rule 4), and nothing says whose meal would go. For now the entry is refused and the
-  request goes on waiting, so the client has to send choices that fit. As with a count, that's so
-  even if the overset would cover them.
-
 ## Rules that must always hold
 1. Several small reductions never add up to more than the allowance for that period.
 2. The client gets all of the reduction that's shown as available, and the guarantee never rises
@@ -32,6 +25,8 @@
 17. A function that gives its original start has exactly the deadlines that it had before it was
     moved.
 18. An acknowledgment that gives `cook_for` is never taken for a revision with another number.
+19. A part that the request's meal choices outnumber is refused, even if the overset would cover
+    them.
 
 ## Other rules
 - A count takes effect when it's dated, and the date is trusted. So one that's dated before the

@@ -55,6 +55,9 @@ A count that leaves out `meals` repeats the choices of the request that's waitin
 choices if none is. Like any count, it's refused if they outnumber its guests. When `meals` is
 given, a meal that's left out of it is 0, so `"meals": {}` clears the choices.
 
+To take a request back, send the agreed count with its meals. Without `meals`, it would repeat the
+request's choices.
+
 A count that needs no consent applies in full. When one has to wait, any fall in the guests expected
 and the guarantee applies at once, but the meals that it lowers wait too. If the agreed choices
 would then outnumber the guests expected, just enough come off to fit. They come off the meals that
@@ -67,7 +70,8 @@ top, and grants the request's meal choices. The other guests are declined, so no
 wait or lapse, and the client may ask for them again. It's refused wherever `accept` would be, and
 unless the number is above the guarantee and no more than was asked for, so a request that only
 changes meals has no part to accept. It's also refused if the request's meal choices outnumber it,
-since only the client can say which would go. After a refusal, the request goes on waiting.
+even if the overset would cover them, since only the client can say which would go. After a refusal,
+the request goes on waiting.
 
 An acknowledgment may give `cook_for`, the number that the department saw, as in
 `{"acknowledge": {"department": "kitchen", "revision": 1, "cook_for": 210}}`. It's refused if that

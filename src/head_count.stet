@@ -40,7 +40,8 @@ internal fn HeadCount.new(menu: [Text], guests: Guests, chosen: Map<Text, Guests
   }
 
   choices = menu.map(meal => Choice { meal, guests: chosen.get(meal) else 0 })
-  if choices.sum(choice => i128(choice.guests)) > guests { fail Refusal.more_choices_than_guests }
+  total = choices.sum(choice => i128(choice.guests))
+  if total > guests { fail Refusal.more_choices_than_guests(total, guests) }
   HeadCount { guests, choices }
 }
 
@@ -50,7 +51,8 @@ internal fn HeadCount.with_guests(self, guests: Guests) -> HeadCount {
   claim succeeds == (@choices.sum(choice => choice.guests) <= guests)
   claim if succeeds { result.guests == guests and result.choices == @choices }
 
-  if @choices.sum(choice => choice.guests) > guests { fail Refusal.more_choices_than_guests }
+  total = @choices.sum(choice => choice.guests)
+  if total > guests { fail Refusal.more_choices_than_guests(total, guests) }
   HeadCount { guests, choices: @choices }
 }
 

@@ -17,8 +17,10 @@ test "there can't be more choices than guests" {
 test "choices whose total is too large for an Int are refused" {
   menu = List.filled_by(200, i => "meal {i}")
   most: Guests = 1 << 56
-  expect HeadCount(menu, most, Map.of(menu, meal => (meal, most)))
-    fails :more_choices_than_guests(14_411_518_807_585_587_200, 72_057_594_037_927_936)
+  expect HeadCount(menu, most, Map.of(menu, meal => (meal, most))) fails :more_choices_than_guests(
+    14_411_518_807_585_587_200,
+    72_057_594_037_927_936,
+  )
 }
 
 test "holding a count back drops each increase, and cuts only the meals that don't fit" {

@@ -143,7 +143,8 @@ test "repeated choices can't outnumber the guests, and empty meals clear them" w
 
   with_tool(() => {
     run = run_command(friday, input: input)
-    expect run.stderr == "banquet: log[1] was refused: there are more meal choices (200) than guests (195)\n"
+    expect run.stderr
+      == "banquet: log[1] was refused: there are more meal choices (200) than guests (195)\n"
     expect run.exit_code == 1 and run.stdout == """
       As of 2027-06-11T12:00:00Z
 

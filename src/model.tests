@@ -133,7 +133,10 @@ fn Model.objections_to(self, entry: Entry) -> List<Refusal> {
 
       meals = @meals_of(count)
       chosen = meals.values().sum()
-      if chosen > count.guests { reasons.push(:more_choices_than_guests(chosen, count.guests)) }
+      if chosen > count.guests {
+        reasons.push(:more_choices_than_guests(chosen, count.guests))
+      }
+
       for meal, _ in meals {
         if not @plan.functions[@name].menu.has(meal) { reasons.push(:unknown_meal(meal)) }
       }
