@@ -1123,3 +1123,11 @@ test "a request is taken back by the agreed count with its meals, and not withou
 
     """
 }
+
+// The rest have a mistake in one function's plan.
+test "a meal can't be called unassigned, or have no name" with scenarios {
+  menu = each(`["beef", "unassigned"]`, `["beef", "Unassigned"]`, `[""]`)
+  expect_invalid(dinner_file(menu, []), unclear_menu)
+}
+
+const unclear_menu = `banquet: in the function "Dinner": the menu can't have a meal whose name is empty or "unassigned"`
