@@ -1,4 +1,6 @@
 // These tests run the real main on a simulated machine.
+import json
+import random { Rng }
 import server/scenarios { CommandResult, run_command, start_command }
 
 const demo: Str = embed "../demo/wedding.json"
@@ -1131,3 +1133,39 @@ test "a meal can't be called unassigned, or have no name" with scenarios {
 }
 
 const unclear_menu = `banquet: in the function "Dinner": the menu can't have a meal whose name is empty or "unassigned"`
+
+// Returns a file in which this function comes between two valid ones.
+fn conference_with(name: Str, function: Str) -> Text {
+  valid = `{"starts": "2027-06-12T09:00:00Z"}`
+  functions = "\"Opening\": {valid},\n{json.quote(name)}: {function},\n\"Closing\": {valid}"
+  event_file(plan_with(terms_with(""), functions), [])
+}
+
+// Returns the name with any capitals, and any spaces around it.
+fn respell(edit rng: Rng, name: Str) -> Text {
+  spaces = ["", "", " ", "  ", "\t", "\n", "\u{a0}", "\u{3000} "]
+  var spelled: Text = spaces[rng.below(spaces.size)]
+  for i in 0..name.size {
+    letter = name[i..i + 1]
+    spelled.add(if rng.below(2) == 0 { letter.upper_ascii() } else { letter })
+  }
+
+  spelled + spaces[rng.below(spaces.size)]
+}
+
+test "a menu is taken exactly when its meals can be told from the unassigned" (seed: u32)
+    with scenarios {
+  var rng = random.new(seed)
+  names = ["", "unassigned", "beef", "unassigned fish", "un assigned", "assigned", "not unassigned"]
+  var meant = names.filter(_ => rng.below(3) == 0)
+  rng.shuffle(edit meant)
+  menu = meant.map(name => respell(edit rng, name))
+  dinner = `{"starts": "2027-06-12T18:00:00Z", "menu": ` + json.encode(menu) + "}"
+  input = conference_with("Dinner", dinner)
+  if meant.has("") or meant.has("unassigned") {
+    expect_invalid(input, unclear_menu)
+  } else {
+    output = report_for(input).lower_ascii()
+    expect meant.all(name => output.contains(name))
+  }
+}
