@@ -42,6 +42,9 @@ the departments, the functions with their menus, and these terms:
 A function may have its own `terms`. They replace the plan's altogether, so an overset that they
 leave out is 0. All terms have to be valid, even those that no function uses.
 
+The command doesn't take a menu on which a meal's name is empty or "unassigned", ignoring capitals
+and any spaces around it, since the report would be unclear. The library takes any name.
+
 The `log` lists what happened, in the order it was received. Each entry has one of these actions:
 
 | Action | Meaning |

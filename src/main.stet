@@ -1,11 +1,11 @@
 // banquet [FILE] [--at TIME]
 //
 // Exits with 1 if an entry was refused, 2 if the input can't be used, and 3 if output was lost.
-import banquet { Entry, Plan, Refusal }
+import banquet { Refusal }
 import cli
 import io
-import json { Json }
 import time
+import ./event_file { EventFile }
 import ./report
 
 // Replays an event's guest counts, and prints the binding numbers for each function.
@@ -16,12 +16,8 @@ data Options {
 
 Options is cli.Cli { file as "FILE", at as "--at TIME" }
 
-data EventFile { plan: Plan, log: List<Entry> }
-EventFile is Json
-
-// It's read strictly, since a misspelled "meals" would otherwise drop every guest's choice.
 fn read_event(file: cli.File?) -> EventFile {
-  json.decode_strict<EventFile>(io.reader_or_stdin(file?.path()).read_all())
+  event_file.decode(io.reader_or_stdin(file?.path()).read_all())
 }
 
 // Returns the exit code.
