@@ -1169,3 +1169,29 @@ test "a menu is taken exactly when its meals can be told from the unassigned" (s
     expect meant.all(name => output.contains(name))
   }
 }
+
+test "an error in a function's plan names it, and keeps the field and the line" with scenarios {
+  expect_invalid(
+    conference_with("Lunch", `{"starts": "x"}`),
+    `in the function "Lunch": "plan.functions.*.starts, line 2": must be a date and time`,
+  )
+}
+
+fn function_with(terms: Str) -> Text {
+  `{"starts": "2027-06-12T12:00:00Z", "terms": ` + terms + "}"
+}
+
+test "an error in a function's own terms names it" with scenarios {
+  terms = terms_with(`{"hours_before": 24, "allowance_percent": 150}`)
+  expect_invalid(
+    conference_with("Coffee", function_with(terms)),
+    `in the function "Coffee": "plan.functions.*.terms.cutoffs[0].allowance_percent, line 2"`,
+  )
+}
+
+test "a missing calendar names a function, if only functions' own terms need it" with scenarios {
+  message = `"plan": must have a calendar, since some of its terms count business days`
+  input = conference_with("Coffee", function_with(contract))
+  expect_invalid(input, `banquet: in the function "Coffee": ` + message)
+  expect_invalid(lunch_file(contract, each(contract, terms_with(""))), "banquet: {message}")
+}
