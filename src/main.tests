@@ -1195,3 +1195,73 @@ test "a missing calendar names a function, if only functions' own terms need it"
   expect_invalid(input, `banquet: in the function "Coffee": ` + message)
   expect_invalid(lunch_file(contract, each(contract, terms_with(""))), "banquet: {message}")
 }
+
+const every_field = """
+  \{"starts": "2027-06-12T12:00:00Z", "original_start": "2027-06-11T12:00:00Z", "menu": ["fish"],
+  "terms": \{"consent_hours_before": 4, "consent_business_days_before": null, "consent_by": null,
+  "overset_percent": 3, "cutoffs": [
+  \{"hours_before": 24, "business_days_before": null, "by": null, "allowance_percent": 5\}]\}\}
+  """
+
+// Returns functions in which some field is missing, unknown, invalid or repeated.
+fn damaged_functions() -> List<Text> {
+  var damaged: List<Text> = ["null", "[]", "\{\}", function_with("\{\}")]
+  damaged.push(function_with(terms_with(`{"hours_before": 24}`)))
+  for piece in every_field.split_text(`": `) {
+    (_, some(field)) = piece.cut_last('"') else continue
+    key = "\"{field}\": "
+    damaged.push(every_field.replace(key, `"notes": `))
+    for wrong in [`"x"`, "-1", "null", "\{\}", "[1]", `["a", "a"]`, `["\ud83d"]`] {
+      damaged.push(every_field.replace(key, "{key}{wrong}, {key}"))
+    }
+  }
+
+  damaged
+}
+
+// Returns what the JSON reader says of a file that's invalid.
+fn reader_message(input: Str) -> Text {
+  _ = json.decode_strict<EventFile>(input) catch e { return "{e}" }
+  panic("the file is invalid")
+}
+
+test "any mistake in a function names it, and says all that the reader does" with scenarios {
+  names: List<Text> = [
+    "Lunch",
+    "",
+    "*",
+    "Opening.terms",
+    "Tea[0]",
+    `Bride's "Tea"`,
+    "宴会".repeat(40),
+    "Clos",
+  ]
+  with_tool(() => {
+    for i, function in damaged_functions() {
+      name = names[(i + i / names.size) % names.size]
+      input = conference_with(name, function)
+      stderr = "banquet: in the function \"{name}\": {reader_message(input)}\n"
+      expect run_command(friday, input: input) == CommandResult { exit_code: 2, stderr }
+    }
+  })
+}
+
+test "of several wrong functions, the one that's named has the mistake shown" (seed: u32)
+    with scenarios {
+  var rng = random.new(seed), damaged = damaged_functions()
+  rng.shuffle(edit damaged)
+  message = reader_message(conference_with("Lunch", damaged[0]))
+  input = conference_with("Lunch", damaged[0] + `, "Tea": ` + damaged[1])
+  expect_invalid(input, "banquet: in the function \"Lunch\": {message}\n")
+}
+
+test "a mistake outside the functions isn't blamed on one" with scenarios {
+  (right, wrong) =
+    each((": 72", ": -72"), (`"departments"`, `"functions.Lunch"`), (`"log": []`, `"log": [`))
+  input = conference_with("Lunch", `{"starts": "x"}`).replace(right, wrong)
+  expect_invalid(input, "banquet: {reader_message(input)}\n")
+}
+
+test "a function that's listed twice is named" with scenarios {
+  expect_invalid(conference_with("Opening", every_field), `in the function "Opening": `)
+}
