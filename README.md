@@ -25,7 +25,7 @@ The report begins like this, and goes on to the dinner's revisions and the other
 With no file it reads standard input, and with no `--at` it reports as of now. An entry that's
 refused is named on standard error, as in `log[0]` for the first, and the report is made without it.
 The exit code is then 1. It's 2 for input that can't be used, and 3 if the report couldn't be
-written.
+written. The message about a mistake in a function's plan names that function.
 
 ## The input
 
