@@ -33,9 +33,12 @@
   cutoffs can cut or raise the guarantee freely, unless the function has a later count or answer.
 - A count that's dated in the future is taken, and blocks the function's counts and answers that are
   dated before it. Until its date, the report doesn't mention it, and still shows a reduction.
-- A deadline is whole hours of elapsed time before its function, or a local time some business days
-  before the local date of its start. Of a time that the clocks show twice it's the second, and one
-  that they skip moves forward by the length of the jump, even if that takes it past the start.
+- A deadline is whole hours of elapsed time before its function's original start, or a local time
+  some business days before the local date of that. Of a time that the clocks show twice it's the
+  second, and one that they skip moves forward by the length of the jump, even past the start.
+- A deadline that falls after `starts`, as when a function is brought forward, never applies.
+- `original_start` keeps only the deadlines. So postponing a function lets a request that had lapsed
+  wait again, and bringing one forward refuses the counts and answers that are dated after `starts`.
 - For each function, a cutoff is ignored if one that's listed after it falls no later.
 - The reduction shown for after the next cutoff leaves out entries that are dated after the report.
 - A function's own terms replace the plan's altogether.
@@ -62,6 +65,7 @@
   rewrite revisions that departments may have acknowledged. Ties go in the log's order.
 - A revision bears the time of the count or the acceptance that made it. An acknowledgment that's
   dated before then, or that comes earlier in the log, is refused.
+- A wrong `cook_for` is refused even if the department has already acknowledged that revision.
 - A `Function` that's used directly has no list of departments, so it takes any department's name.
 - The whole log decides which entries are refused, whatever time the report is for.
 - Names and ids are compared exactly, so "Beef" isn't "beef".

@@ -294,9 +294,9 @@ refused entry, and names no other as refused. That proof also covers the loop in
 `on_refusal`, though only as the command uses it. The reasons, the order of the lines, and that none
 is repeated are only tested.
 
-Reading the JSON and the options, writing the report and the exit codes are only tested, and no proof
-rules out a panic there. Ranges, the form of each deadline, the order of cutoffs and that business
-days have a calendar are checked at run time.
+Reading the JSON and the options, naming the function that has a mistake, writing the report and the
+exit codes are only tested, and no proof rules out a panic there. Ranges, the form of each deadline,
+the order of cutoffs, the meals' names and that business days have a calendar are checked at run time.
 
 The tests also compare replays with a plain model, on random logs, calendars, terms, functions, menus
 and departments. They run the built command on 200,000 counts and as many refusals, and under several
