@@ -296,7 +296,8 @@ is repeated are only tested.
 
 Reading the JSON and the options, naming the function that has a mistake, writing the report and the
 exit codes are only tested, and no proof rules out a panic there. Ranges, the form of each deadline,
-the order of cutoffs, the meals' names and that business days have a calendar are checked at run time.
+the order of cutoffs, the meals' names and that business days have a calendar are checked at run
+time.
 
 The tests also compare replays with a plain model, on random logs, calendars, terms, functions, menus
 and departments. They run the built command on 200,000 counts and as many refusals, and under several

@@ -53,6 +53,8 @@ fn Calendar.count_back(self, start: Day, count: BusinessDays) -> Day {
     // Each pass takes in just one more business day.
     invariant @business_days_between(day, start) == done
     invariant min(start, first_date) - 7 * done <= day <= start
+
+    // Each pass also ends on a business day.
     invariant done == 0 or (day < start and @is_business_day(day))
 
     day = @previous_business_day(day)

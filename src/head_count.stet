@@ -89,6 +89,7 @@ internal fn HeadCount.held_back(self, guarantee: Guests, agreed: HeadCount) -> H
         and (excess == 0 or kept.guests == lowest)
     }
 
+    // A meal is only cut once those before it have been cut as far as they may.
     invariant every k, kept in choices {
       kept.guests == agreed.choices[k].guests or every j in 0..k {
         choices[j].guests == min(@choices[j].guests, agreed.choices[j].guests)

@@ -115,6 +115,8 @@ fn without_ignored(listed: [TimedCutoff]) -> List<TimedCutoff> {
     }
 
     invariant every i in done..listed.size { is_ignored(listed, i) or kept.has(listed[i]) }
+
+    // No cutoff that's ignored has been kept.
     invariant every each in kept {
       any i in done..listed.size { listed[i] == each and not is_ignored(listed, i) }
     }
