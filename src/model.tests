@@ -1,5 +1,5 @@
-// A plain version of the rules in SPEC.md and NOTES.md, for any plan. It reads the library's input
-// types, and calls none of its functions.
+// A plain version of the rules in SPEC.md, README.md and NOTES.md, for any plan. It reads the
+// library's input types, and calls none of its functions.
 import tzdata
 import zone
 import ./calendar { BusinessDays }
