@@ -6,7 +6,7 @@ import server/scenarios { CommandResult, run_command, start_command }
 const demo: Str = embed "../demo/wedding.json"
 const thursday = "--at 2027-06-10T09:00:00Z"
 
-fn with_tool(scene: fn()) {
+pub fn with_tool(scene: fn()) {
   scenarios.run(main, autostart: false, files: [("wedding.json", demo)], scene)
 }
 
@@ -120,165 +120,8 @@ fn report_for(input: Str, args: Str = friday) -> Text {
   output
 }
 
-test "a late count that leaves out the meals keeps them" with scenarios {
-  input = beef_and_fish([entry("06-10T10", `"count": {"id": "b", "guests": 205}`)])
-  expect report_for(input) == """
-    As of 2027-06-11T12:00:00Z
-
-    Dinner, starting 2027-06-12T18:00:00Z
-      Guaranteed: 200 (200 expected)
-      Cook for: 200 (120 beef, 80 fish, 0 unassigned)
-      Reduction available: 10
-      Awaiting consent: guarantee 200 to 205 (count b, sent 2027-06-10T10:00:00Z)
-      Unacknowledged: kitchen (revision 1)
-        Revision                Issued  Expected  Guaranteed  Cook for  beef  fish
-               1  2027-05-01T10:00:00Z       200         200       200   120    80
-
-    """
-}
-
-test "repeated choices can't outnumber the guests, and empty meals clear them" with scenarios {
-  input = beef_and_fish([
-    entry("06-06T10", `"count": {"id": "b", "guests": 195}`),
-    entry("06-07T10", `"count": {"id": "c", "guests": 195, "meals": {}}`),
-  ])
-
-  with_tool(() => {
-    run = run_command(friday, input: input)
-    expect run.stderr
-      == "banquet: log[1] was refused: there are more meal choices (200) than guests (195)\n"
-    expect run.exit_code == 1 and run.stdout == """
-      As of 2027-06-11T12:00:00Z
-
-      Dinner, starting 2027-06-12T18:00:00Z
-        Guaranteed: 195 (195 expected)
-        Cook for: 195 (0 beef, 0 fish, 195 unassigned)
-        Reduction available: 5
-        Awaiting consent: nothing
-        Unacknowledged: kitchen (revisions 1 to 2)
-          Revision                Issued  Expected  Guaranteed  Cook for  beef  fish
-                 1  2027-05-01T10:00:00Z       200         200       200   120    80
-                 2  2027-06-07T10:00:00Z       195         195       195     0     0
-
-      """
-  })
-}
-
 const late_swap =
   entry("06-10T10", `"count": {"id": "b", "guests": 200, "meals": {"beef": 80, "fish": 120}}`)
-
-test "a declined swap leaves the meals as they were" with scenarios {
-  input = beef_and_fish([late_swap, entry("06-10T11", `"decline": "b"`)])
-  expect report_for(input) == """
-    As of 2027-06-11T12:00:00Z
-
-    Dinner, starting 2027-06-12T18:00:00Z
-      Guaranteed: 200 (200 expected)
-      Cook for: 200 (120 beef, 80 fish, 0 unassigned)
-      Reduction available: 10
-      Awaiting consent: nothing
-      Unacknowledged: kitchen (revision 1)
-        Revision                Issued  Expected  Guaranteed  Cook for  beef  fish
-               1  2027-05-01T10:00:00Z       200         200       200   120    80
-
-    """
-}
-
-test "a count that needn't wait applies in full, in place of a swap" with scenarios {
-  input = beef_and_fish([
-    late_swap,
-    entry("06-10T11", `"count": {"id": "c", "guests": 200, "meals": {"beef": 110, "fish": 80}}`),
-  ])
-
-  expect report_for(input) == """
-    As of 2027-06-11T12:00:00Z
-
-    Dinner, starting 2027-06-12T18:00:00Z
-      Guaranteed: 200 (200 expected)
-      Cook for: 200 (110 beef, 80 fish, 10 unassigned)
-      Reduction available: 10
-      Awaiting consent: nothing
-      Unacknowledged: kitchen (revisions 1 to 2)
-        Revision                Issued  Expected  Guaranteed  Cook for  beef  fish
-               1  2027-05-01T10:00:00Z       200         200       200   120    80
-               2  2027-06-10T11:00:00Z       200         200       200   110    80
-
-    """
-}
-
-test "a lapsed request leaves the meal that it would have lowered" with scenarios {
-  input = beef_and_fish([
-    entry("06-10T10", `"count": {"id": "b", "guests": 210, "meals": {"beef": 110, "fish": 80}}`),
-  ])
-
-  expect report_for(input, "--at 2027-06-13T00:00:00Z") == """
-    As of 2027-06-13T00:00:00Z
-
-    Dinner, starting 2027-06-12T18:00:00Z
-      Guaranteed: 200 (200 expected)
-      Cook for: 200 (120 beef, 80 fish, 0 unassigned)
-      Reduction available: 0
-      Lapsed without consent: guarantee 200 to 210, beef 120 to 110 (count b, sent 2027-06-10T10:00:00Z)
-      Unacknowledged: kitchen (revision 1)
-        Revision                Issued  Expected  Guaranteed  Cook for  beef  fish
-               1  2027-05-01T10:00:00Z       200         200       200   120    80
-
-    """
-}
-
-// Twelve guests drop out late, and thirteen more want the vegan meal.
-fn fewer_and_more_vegan(later: [Text]) -> Text {
-  booked = `"guests": 200, "meals": {"beef": 100, "fish": 60, "vegan": 40}}`
-  revised = `"guests": 188, "meals": {"beef": 95, "fish": 40, "vegan": 53}}`
-  log: List<Text> = [
-    entry("05-01T10", `"count": {"id": "a", ` + booked),
-    entry("06-10T10", `"count": {"id": "b", ` + revised),
-  ]
-
-  dinner_file(`["beef", "fish", "vegan"]`, log + later)
-}
-
-test "just enough meals come off to fit the guests, in the menu's order" with scenarios {
-  input = fewer_and_more_vegan([])
-  expect report_for(input) == """
-    As of 2027-06-11T12:00:00Z
-
-    Dinner, starting 2027-06-12T18:00:00Z
-      Guaranteed: 190 (188 expected)
-      Cook for: 190 (95 beef, 53 fish, 40 vegan, 2 unassigned)
-      Reduction available: 0
-      Awaiting consent: fish 53 to 40, vegan 40 to 53 (count b, sent 2027-06-10T10:00:00Z)
-      Unacknowledged: kitchen (revisions 1 to 2)
-        Revision                Issued  Expected  Guaranteed  Cook for  beef  fish  vegan
-               1  2027-05-01T10:00:00Z       200         200       200   100    60     40
-               2  2027-06-10T10:00:00Z       188         190       190    95    53     40
-
-    """
-}
-
-test "accepting a count with no meals grants the choices that were waiting" with scenarios {
-  input = fewer_and_more_vegan([
-    entry("06-10T11", `"count": {"id": "c", "guests": 192}`),
-    entry("06-10T12", `"accept": "c"`),
-  ])
-
-  expect report_for(input) == """
-    As of 2027-06-11T12:00:00Z
-
-    Dinner, starting 2027-06-12T18:00:00Z
-      Guaranteed: 192 (192 expected)
-      Cook for: 192 (95 beef, 40 fish, 53 vegan, 4 unassigned)
-      Reduction available: 0
-      Awaiting consent: nothing
-      Unacknowledged: kitchen (revisions 1 to 4)
-        Revision                Issued  Expected  Guaranteed  Cook for  beef  fish  vegan
-               1  2027-05-01T10:00:00Z       200         200       200   100    60     40
-               2  2027-06-10T10:00:00Z       188         190       190    95    53     40
-               3  2027-06-10T11:00:00Z       190         190       190    95    53     40
-               4  2027-06-10T12:00:00Z       192         192       192    95    40     53
-
-    """
-}
 
 test "every refusal is reported, however many there are" with scenarios {
   input = dinner_file("[]", List.filled(1001, entry("06-10T10", `"accept": "z"`)))
@@ -1101,29 +944,6 @@ test "cook_for is the named revision's number with its overset, or is left out" 
 test "a negative or fractional cook_for is invalid" with scenarios {
   input = beef_and_fish([sign_off("kitchen", 1, each("-1", "200.5", `"200"`))])
   expect_invalid(input, `cook_for": must be`)
-}
-
-test "a request is taken back by the agreed count with its meals, and not without" with scenarios {
-  input = beef_and_fish([
-    entry("06-10T10", `"count": {"id": "b", "guests": 230, "meals": {"beef": 120, "fish": 110}}`),
-    entry("06-10T11", `"count": {"id": "c", "guests": 200}`),
-    entry("06-10T12", `"count": {"id": "d", "guests": 200, "meals": {"beef": 120, "fish": 80}}`),
-  ]).replace(`{"hours_before": 168, "allowance_percent": 5}`, usual_cutoffs)
-
-  refusals = ["log[2] was refused: there are more meal choices (230) than guests (200)"]
-  expect report_despite(refusals, input, "--at 2027-06-11T10:00:00Z") == """
-    As of 2027-06-11T10:00:00Z
-
-    Dinner, starting 2027-06-12T18:00:00Z
-      Guaranteed: 200 (200 expected)
-      Cook for: 200 (120 beef, 80 fish, 0 unassigned)
-      Reduction available: 0
-      Awaiting consent: nothing
-      Unacknowledged: kitchen (revision 1)
-        Revision                Issued  Expected  Guaranteed  Cook for  beef  fish
-               1  2027-05-01T10:00:00Z       200         200       200   120    80
-
-    """
 }
 
 // The rest have a mistake in one function's plan.
