@@ -585,15 +585,8 @@ fn overset_dinner(later: [Text]) -> Text {
   event_file(plan_with(terms, dinner, `["kitchen"]`), [entry("05-01T10", booking)] + later)
 }
 
-const thursday_noon = "--at 2027-06-10T12:00:00Z"
-const sunday = "--at 2027-06-13T12:00:00Z"
-
 const thirty_more =
   entry("06-10T09", `"count": {"id": "b", "guests": 230, "meals": {"beef": 95, "fish": 75}}`)
-
-fn part_entry(day_and_hour: Str, id: Str, guests: Int) -> Text {
-  entry(day_and_hour, "\"accept_part\": \{\"id\": \"{id}\", \"guests\": {guests}\}")
-}
 
 // Returns the report on a log that has just these refusals.
 fn report_despite(refusals: [Str], input: Str, args: Str) -> Text {
@@ -605,186 +598,6 @@ fn report_despite(refusals: [Str], input: Str, args: Str) -> Text {
   })
 
   output
-}
-
-test "a part brings the request's meals, and issues a revision to acknowledge" with scenarios {
-  input = overset_dinner([
-    entry("05-02T10", `"acknowledge": {"department": "kitchen", "revision": 1}`),
-    thirty_more,
-    part_entry("06-10T11", "b", 210),
-  ])
-
-  expect report_for(input, thursday_noon) == """
-    As of 2027-06-10T12:00:00Z
-
-    Dinner, starting 2027-06-12T18:00:00Z
-      Guaranteed: 210 (210 expected)
-      Cook for: 221 (95 beef, 75 fish, 51 unassigned)
-      Reduction available: 20
-      Awaiting consent: nothing
-      Unacknowledged: kitchen (revision 2)
-        Revision                Issued  Expected  Guaranteed  Cook for  beef  fish
-               1  2027-05-01T10:00:00Z       200         200       210   100    60
-               2  2027-06-10T11:00:00Z       210         210       221    95    75
-
-    """
-}
-
-test "a part that names every guest is an acceptance, even at the start" with scenarios {
-  answer = each(part_entry("06-12T18", "b", 230), entry("06-12T18", `"accept": "b"`))
-  expect report_for(overset_dinner([thirty_more, answer]), sunday) == """
-    As of 2027-06-13T12:00:00Z
-
-    Dinner, starting 2027-06-12T18:00:00Z
-      Guaranteed: 230 (230 expected)
-      Cook for: 242 (95 beef, 75 fish, 72 unassigned)
-      Reduction available: 0
-      Awaiting consent: nothing
-      Unacknowledged: kitchen (revisions 1 to 2)
-        Revision                Issued  Expected  Guaranteed  Cook for  beef  fish
-               1  2027-05-01T10:00:00Z       200         200       210   100    60
-               2  2027-06-12T18:00:00Z       230         230       242    95    75
-
-    """
-}
-
-test "a part has to raise the guarantee, and the client may ask again" with scenarios {
-  input = overset_dinner([
-    entry("06-07T09", `"count": {"id": "b", "guests": 170}`),
-    entry("06-10T09", `"count": {"id": "c", "guests": 220}`),
-    part_entry("06-10T10", "c", 180),
-    part_entry("06-10T11", "c", 181),
-    entry("06-11T09", `"count": {"id": "d", "guests": 220}`),
-  ])
-
-  refusals = ["log[3] was refused: the part isn't above the guarantee of 180"]
-  expect report_despite(refusals, input, friday) == """
-    As of 2027-06-11T12:00:00Z
-
-    Dinner, starting 2027-06-12T18:00:00Z
-      Guaranteed: 181 (181 expected)
-      Cook for: 191 (100 beef, 60 fish, 31 unassigned)
-      Reduction available: 0
-      Awaiting consent: guarantee 181 to 220 (count d, sent 2027-06-11T09:00:00Z)
-      Unacknowledged: kitchen (revisions 1 to 4)
-        Revision                Issued  Expected  Guaranteed  Cook for  beef  fish
-               1  2027-05-01T10:00:00Z       200         200       210   100    60
-               2  2027-06-07T09:00:00Z       170         180       189   100    60
-               3  2027-06-10T09:00:00Z       180         180       189   100    60
-               4  2027-06-10T11:00:00Z       181         181       191   100    60
-
-    """
-}
-
-test "a part that's too large, or of another count, leaves the request waiting" with scenarios {
-  input = overset_dinner([
-    thirty_more,
-    part_entry("06-10T10", "b", 231),
-    part_entry("06-10T11", "a", 210),
-  ])
-  refusals = [
-    "log[2] was refused: the part is more than the request for 230",
-    "log[3] was refused: count a isn't awaiting consent",
-  ]
-
-  expect report_despite(refusals, input, thursday_noon) == """
-    As of 2027-06-10T12:00:00Z
-
-    Dinner, starting 2027-06-12T18:00:00Z
-      Guaranteed: 200 (200 expected)
-      Cook for: 210 (100 beef, 60 fish, 50 unassigned)
-      Reduction available: 20
-      Awaiting consent: guarantee 200 to 230, beef 100 to 95, fish 60 to 75 (count b, sent 2027-06-10T09:00:00Z)
-      Unacknowledged: kitchen (revision 1)
-        Revision                Issued  Expected  Guaranteed  Cook for  beef  fish
-               1  2027-05-01T10:00:00Z       200         200       210   100    60
-
-    """
-}
-
-test "the rest of a request can't be accepted later, and doesn't lapse" with scenarios {
-  input = overset_dinner([
-    thirty_more,
-    part_entry("06-10T10", "b", 210),
-    entry("06-10T11", `"accept": "b"`),
-  ])
-
-  refusals = ["log[3] was refused: count b isn't awaiting consent"]
-  expect report_despite(refusals, input, sunday) == """
-    As of 2027-06-13T12:00:00Z
-
-    Dinner, starting 2027-06-12T18:00:00Z
-      Guaranteed: 210 (210 expected)
-      Cook for: 221 (95 beef, 75 fish, 51 unassigned)
-      Reduction available: 0
-      Awaiting consent: nothing
-      Unacknowledged: kitchen (revisions 1 to 2)
-        Revision                Issued  Expected  Guaranteed  Cook for  beef  fish
-               1  2027-05-01T10:00:00Z       200         200       210   100    60
-               2  2027-06-10T10:00:00Z       210         210       221    95    75
-
-    """
-}
-
-test "a request that only changes meals can't be accepted in part" with scenarios {
-  input = overset_dinner([
-    entry("06-10T09", `"count": {"id": "b", "guests": 200, "meals": {"beef": 90, "fish": 70}}`),
-    part_entry("06-10T10", "b", 200),
-  ])
-
-  refusals = ["log[2] was refused: the part isn't above the guarantee of 200"]
-  expect report_despite(refusals, input, thursday_noon) == """
-    As of 2027-06-10T12:00:00Z
-
-    Dinner, starting 2027-06-12T18:00:00Z
-      Guaranteed: 200 (200 expected)
-      Cook for: 210 (100 beef, 60 fish, 50 unassigned)
-      Reduction available: 20
-      Awaiting consent: beef 100 to 90, fish 60 to 70 (count b, sent 2027-06-10T09:00:00Z)
-      Unacknowledged: kitchen (revision 1)
-        Revision                Issued  Expected  Guaranteed  Cook for  beef  fish
-               1  2027-05-01T10:00:00Z       200         200       210   100    60
-
-    """
-}
-
-test "a part that the request's choices outnumber is refused, and changes nothing" with scenarios {
-  request =
-    entry("06-10T09", `"count": {"id": "b", "guests": 230, "meals": {"beef": 130, "fish": 100}}`)
-  input = overset_dinner([request, part_entry("06-10T10", "b", 210)])
-  refusals = ["log[2] was refused: there are more meal choices (230) than guests (210)"]
-  expect report_despite(refusals, input, friday) == report_for(overset_dinner([request]))
-}
-
-test "a part counts toward the next period's allowance, and not this one's" with scenarios {
-  cutoffs = `
-    {"business_days_before": 5, "by": "12:00", "allowance_percent": 10},
-    {"business_days_before": 1, "by": "12:00", "allowance_percent": 5}
-    `
-  dinner = `"Dinner": {"starts": "2027-06-12T18:00:00-04:00"}`
-  input = event_file(plan_with(terms_with(cutoffs, noon_consent), dinner, `["kitchen"]`), [
-    entry("05-01T14", `"count": {"id": "a", "guests": 200}`),
-    entry("06-10T13", `"count": {"id": "b", "guests": 250}`),
-    part_entry("06-10T15", "b", 220),
-  ])
-
-  local_input = with_calendar(input, `"zone": "America/New_York"`)
-  expect report_for(local_input, "--at 2027-06-10T16:00:00Z") == """
-    As of 2027-06-10T12:00:00-04:00
-
-    Dinner, starting 2027-06-12T18:00:00-04:00
-      Guaranteed: 220 (220 expected)
-      Cook for: 220 (220 unassigned)
-      Reduction available: 20
-      Next cutoff: 2027-06-11T12:00:00-04:00, then 11 available
-      Consent needed: now
-      Awaiting consent: nothing
-      Unacknowledged: kitchen (revisions 1 to 2)
-        Revision                     Issued  Expected  Guaranteed  Cook for
-               1  2027-05-01T10:00:00-04:00       200         200       200
-               2  2027-06-10T11:00:00-04:00       220         220       220
-
-    """
 }
 
 test "an invalid part's message names the field" with scenarios {

@@ -17,6 +17,8 @@ pub const two_cutoffs = `
   {"hours_before": 72, "allowance_percent": 0}
   `
 
+pub const noon_consent = `"consent_business_days_before": 3, "consent_by": "12:00"`
+
 pub const dinner = function_named("Dinner")
 pub const beef_or_fish_dinner = function_named("Dinner", menu: ["beef", "fish"])
 
