@@ -17,7 +17,15 @@ pub const two_cutoffs = `
   {"hours_before": 72, "allowance_percent": 0}
   `
 
+// These make up a contract in business days, and the calendar for it.
+pub const contract_cutoffs = `
+  {"business_days_before": 10, "by": "17:00", "allowance_percent": 10},
+  {"business_days_before": 3, "by": "12:00", "allowance_percent": 0}
+  `
+
 pub const noon_consent = `"consent_business_days_before": 3, "consent_by": "12:00"`
+pub const contract = terms_with(contract_cutoffs, noon_consent)
+pub const new_york = `"zone": "America/New_York", "holidays": ["2027-05-31"]`
 
 pub const dinner = function_named("Dinner")
 pub const beef_or_fish_dinner = function_named("Dinner", menu: ["beef", "fish"])
