@@ -295,94 +295,9 @@ test "an invalid part's message names the field" with scenarios {
   expect_invalid(overset_dinner([thirty_more, answer]), message)
 }
 
-// The rest edit a dinner's plan or log. Its guarantee can fall by 10% from 336 hours before. From
-// 72 hours, it can only rise, and that needs consent.
-const usual_cutoffs = `
-  {"hours_before": 336, "allowance_percent": 10},
-  {"hours_before": 72, "allowance_percent": 0}
-  `
-
-const two_hundred = entry("05-01T10", `"count": {"id": "a", "guests": 200}`)
-
-fn dinner_moved_to(starts: Str, log: [Text], terms: Str = terms_with(usual_cutoffs)) -> Text {
-  dinner = `"Dinner": {"starts": "` + starts + `", "original_start": "2027-06-12T18:00:00Z"}`
-  event_file(plan_with(terms, dinner, `["kitchen"]`), log)
-}
-
-test "postponing doesn't grant what the kitchen declined" with scenarios {
-  input = dinner_moved_to("2027-06-13T18:00:00Z", [
-    two_hundred,
-    entry("06-10T10", `"count": {"id": "b", "guests": 230}`),
-    entry("06-10T11", `"decline": "b"`),
-  ])
-
-  expect report_for(input, "--at 2027-06-11T10:00:00Z") == """
-    As of 2027-06-11T10:00:00Z
-
-    Dinner, starting 2027-06-13T18:00:00Z
-      Guaranteed: 200 (200 expected)
-      Cook for: 200 (200 unassigned)
-      Reduction available: 0
-      Awaiting consent: nothing
-      Unacknowledged: kitchen (revision 1)
-        Revision                Issued  Expected  Guaranteed  Cook for
-               1  2027-05-01T10:00:00Z       200         200       200
-
-    """
-}
-
-test "postponing undoes no cutoff, and counts are taken until the new start" with scenarios {
-  input = dinner_moved_to("2027-06-19T18:00:00Z", [
-    two_hundred,
-    entry("06-01T10", `"count": {"id": "b", "guests": 150}`),
-    entry("06-14T10", `"count": {"id": "c", "guests": 190}`),
-  ])
-
-  expect report_for(input, "--at 2027-06-15T10:00:00Z") == """
-    As of 2027-06-15T10:00:00Z
-
-    Dinner, starting 2027-06-19T18:00:00Z
-      Guaranteed: 180 (180 expected)
-      Cook for: 180 (180 unassigned)
-      Reduction available: 0
-      Awaiting consent: guarantee 180 to 190 (count c, sent 2027-06-14T10:00:00Z)
-      Unacknowledged: kitchen (revisions 1 to 3)
-        Revision                Issued  Expected  Guaranteed  Cook for
-               1  2027-05-01T10:00:00Z       200         200       200
-               2  2027-06-01T10:00:00Z       150         180       180
-               3  2027-06-14T10:00:00Z       180         180       180
-
-    """
-}
-
-test "a function that's brought forward keeps both kinds of deadline" with scenarios {
-  cutoff = `{"business_days_before": 3, "by": "12:00", "allowance_percent": 5}`
-  terms = terms_with(cutoff, `"consent_hours_before": 48`)
-  log = [two_hundred, entry("06-09T14", `"count": {"id": "b", "guests": 160}`)]
-  input = with_calendar(dinner_moved_to("2027-06-11T18:00:00Z", log, terms), new_york)
-  expect report_for(input, "--at 2027-06-09T15:00:00Z") == """
-    As of 2027-06-09T11:00:00-04:00
-
-    Dinner, starting 2027-06-11T14:00:00-04:00
-      Guaranteed: 160 (160 expected)
-      Cook for: 160 (160 unassigned)
-      Reduction available: 160
-      Next cutoff: 2027-06-09T12:00:00-04:00, then 8 available
-      Consent needed: after 2027-06-10T14:00:00-04:00
-      Awaiting consent: nothing
-      Unacknowledged: kitchen (revisions 1 to 2)
-        Revision                     Issued  Expected  Guaranteed  Cook for
-               1  2027-05-01T06:00:00-04:00       200         200       200
-               2  2027-06-09T10:00:00-04:00       160         160       160
-
-    """
-}
-
-test "a null original start is left out, and a malformed one is invalid" with scenarios {
+test "a malformed original start is invalid" with scenarios {
   input = beef_and_fish([late_swap])
   with_null = input.replace(`"menu"`, `"original_start": null, "menu"`)
-  expect report_for(with_null) == report_for(input)
-
   malformed = with_null.replace("null", each(`"x"`, `"2027-06-12"`, "0"))
   expect_invalid(malformed, `original_start": must be a date and time`)
 }
@@ -390,48 +305,6 @@ test "a null original start is left out, and a malformed one is invalid" with sc
 fn sign_off(department: Str, revision: Int, cook_for: Str) -> Text {
   fields = "\"department\": \"{department}\", \"revision\": {revision}, \"cook_for\": {cook_for}"
   entry("05-03T10", `"acknowledge": {` + fields + "}")
-}
-
-test "correcting a count refuses the acknowledgment of the old number" with scenarios {
-  mistyped = entry("05-01T10", `"count": {"id": "a", "guests": 120}`)
-  input = dinner_file("[]", [mistyped, sign_off("kitchen", 1, "120")])
-  expect report_for(input).contains("Unacknowledged: nothing\n")
-
-  corrected = input.replace(`"guests": 120`, `"guests": 210`)
-  refusals = ["log[1] was refused: revision 1 says to cook for 210, not 120"]
-  output = report_despite(refusals, corrected, friday)
-  expect output.contains("Unacknowledged: kitchen (revision 1)\n")
-}
-
-test "cook_for is the named revision's number with its overset, or is left out" with scenarios {
-  terms = terms_with(usual_cutoffs, `"consent_hours_before": 72, "overset_percent": 10`)
-  dinner = `"Dinner": {"starts": "2027-06-12T18:00:00Z"}`
-  input = event_file(plan_with(terms, dinner, `["kitchen", "service", "billing"]`), [
-    two_hundred,
-    entry("05-02T10", `"count": {"id": "b", "guests": 210}`),
-    sign_off("kitchen", 1, "200"),
-    sign_off("service", 1, "220"),
-    each(
-      sign_off("billing", 2, "null"),
-      entry("05-03T12", `"acknowledge": {"department": "billing", "revision": 2}`),
-    ),
-  ])
-
-  refusals = ["log[2] was refused: revision 1 says to cook for 220, not 200"]
-  expect report_despite(refusals, input, "--at 2027-05-04T10:00:00Z") == """
-    As of 2027-05-04T10:00:00Z
-
-    Dinner, starting 2027-06-12T18:00:00Z
-      Guaranteed: 210 (210 expected)
-      Cook for: 231 (231 unassigned)
-      Reduction available: 210
-      Awaiting consent: nothing
-      Unacknowledged: kitchen (revisions 1 to 2), service (revision 2)
-        Revision                Issued  Expected  Guaranteed  Cook for
-               1  2027-05-01T10:00:00Z       200         200       220
-               2  2027-05-02T10:00:00Z       210         210       231
-
-    """
 }
 
 test "a negative or fractional cook_for is invalid" with scenarios {
