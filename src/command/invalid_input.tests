@@ -6,7 +6,7 @@ import ../event_file { EventFile }
 import ../main { demo, with_tool }
 import ./helpers {
   acknowledge, beef_or_fish_dinner, contract, contract_cutoffs, count, dinner, entry, event_with,
-  friday, function_named, member, new_york, noon_consent, report_for, run, terms_with,
+  friday, function_named, member, new_york, noon_consent, report_for, run, terms_with, two_cutoffs,
 }
 
 fn expect_invalid(input: Str, message: Str) {
@@ -204,6 +204,13 @@ test "a missing calendar names a function, if only functions' own terms need it"
 
   lunch = function_named("Lunch", terms: each(contract, terms_with("")))
   expect_invalid(event_with([lunch], terms: contract), "banquet: {message}")
+}
+
+test "a function is named even if only its deadline for consent needs a calendar" with scenarios {
+  own = terms_with("", `"consent_business_days_before": 1, "consent_by": "12:00"`)
+  coffee = function_named("Coffee", "2027-06-12T15:00:00Z", terms: own)
+  input = event_with([dinner, coffee], terms: terms_with(two_cutoffs))
+  expect_invalid(input, `banquet: in the function "Coffee": "plan": must have a calendar`)
 }
 
 const every_field = """

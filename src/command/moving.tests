@@ -1,8 +1,8 @@
 // A function that has been postponed or brought forward, and gives its original start.
 import server/scenarios
 import ./helpers {
-  beef_or_fish_dinner, count, decline, entry, event_with, function_named, new_york, report_for,
-  saturday, terms_with, two_cutoffs,
+  accept, acknowledge, beef_or_fish_dinner, count, decline, entry, event_with, function_named,
+  new_york, report_for, saturday, terms_with, two_cutoffs,
 }
 
 const two_hundred = entry("2027-05-01T10:00:00Z", count("a", 200))
@@ -93,4 +93,54 @@ test "a null original start is left out" with scenarios {
 
   with_null = input.replace(`"menu"`, `"original_start": null, "menu"`)
   expect report_for(with_null) == report_for(input)
+}
+
+test "after postponing, deadlines of 0 hours pass at the original start" with scenarios {
+  terms = terms_with(`{"hours_before": 0, "allowance_percent": 5}`, `"consent_hours_before": 0`)
+  log = [
+    entry("2027-05-01T10:00:00Z", count("a", 200)),
+    entry("2027-06-12T18:00:00Z", count("b", 230)),
+    entry("2027-06-12T18:00:01Z", count("c", 240)),
+  ]
+
+  input = event_with([dinner_starting("2027-06-19T18:00:00Z")], log, terms)
+  expect report_for(input, "2027-06-14T10:00:00Z") == """
+    As of 2027-06-14T10:00:00Z
+
+    Dinner, starting 2027-06-19T18:00:00Z
+      Guaranteed: 230 (230 expected)
+      Cook for: 230 (230 unassigned)
+      Reduction available: 11
+      Awaiting consent: guarantee 230 to 240 (count c, sent 2027-06-12T18:00:01Z)
+      Unacknowledged: kitchen (revisions 1 to 2)
+        Revision                Issued  Expected  Guaranteed  Cook for
+               1  2027-05-01T10:00:00Z       200         200       200
+               2  2027-06-12T18:00:00Z       230         230       230
+
+    """
+}
+
+test "bringing a function forward refuses an answer after its new start" with scenarios {
+  log = [
+    entry("2027-05-01T10:00:00Z", count("a", 200)),
+    entry("2027-06-10T10:00:00Z", count("b", 230)),
+    entry("2027-06-11T09:00:00Z", accept("b")),
+    entry("2027-06-11T09:00:00Z", acknowledge("kitchen", 1)),
+  ]
+
+  input = event_with([dinner_starting("2027-06-10T18:00:00Z")], log, terms_with(two_cutoffs))
+  refusals = ["log[2] was refused: the function had already started"]
+  expect report_for(input, "2027-06-11T10:00:00Z", refusals) == """
+    As of 2027-06-11T10:00:00Z
+
+    Dinner, starting 2027-06-10T18:00:00Z
+      Guaranteed: 200 (200 expected)
+      Cook for: 200 (200 unassigned)
+      Reduction available: 0
+      Lapsed without consent: guarantee 200 to 230 (count b, sent 2027-06-10T10:00:00Z)
+      Unacknowledged: nothing
+        Revision                Issued  Expected  Guaranteed  Cook for
+               1  2027-05-01T10:00:00Z       200         200       200
+
+    """
 }

@@ -2,7 +2,7 @@
 import server/scenarios
 import ./helpers {
   accept, accept_part, acknowledge, beef_or_fish_dinner, count, entry, event_with, friday,
-  function_named, noon_consent, report_for, terms_with,
+  function_named, noon_consent, report_for, terms_with, two_cutoffs,
 }
 
 const thursday = "2027-06-10T12:00:00Z"
@@ -206,6 +206,33 @@ test "a part counts toward the next period's allowance, and not this one's" with
         Revision                     Issued  Expected  Guaranteed  Cook for
                1  2027-05-01T10:00:00-04:00       200         200       200
                2  2027-06-10T11:00:00-04:00       220         220       220
+
+    """
+}
+
+test "a part has to cover the request's choices without its overset" with scenarios {
+  terms = terms_with(two_cutoffs, `"consent_hours_before": 72, "overset_percent": 5`)
+  log = [
+    entry("2027-05-01T10:00:00Z", count("a", 200, `{"beef": 120, "fish": 80}`)),
+    entry("2027-06-10T10:00:00Z", count("b", 230, `{"beef": 20, "fish": 195}`)),
+    entry("2027-06-10T11:00:00Z", accept_part("b", 214)),
+    entry("2027-06-10T12:00:00Z", accept_part("b", 215)),
+  ]
+
+  input = event_with([beef_or_fish_dinner], log, terms)
+  refusals = ["log[2] was refused: there are more meal choices (215) than guests (214)"]
+  expect report_for(input, "2027-06-11T10:00:00Z", refusals) == """
+    As of 2027-06-11T10:00:00Z
+
+    Dinner, starting 2027-06-12T18:00:00Z
+      Guaranteed: 215 (215 expected)
+      Cook for: 226 (20 beef, 195 fish, 11 unassigned)
+      Reduction available: 0
+      Awaiting consent: nothing
+      Unacknowledged: kitchen (revisions 1 to 2)
+        Revision                Issued  Expected  Guaranteed  Cook for  beef  fish
+               1  2027-05-01T10:00:00Z       200         200       210   120    80
+               2  2027-06-10T12:00:00Z       215         215       226    20   195
 
     """
 }
