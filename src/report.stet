@@ -15,12 +15,6 @@ pub fn render(statuses: [Status], as_of: Moment, calendar: Calendar?) -> Text {
   output
 }
 
-// Whether a meal with this name can be told from the unassigned ones, in the line to cook for.
-pub fn is_clear_meal_name(name: Str) -> Bool {
-  word = unicode.lower(unicode.trim(name))
-  word != "" and word != "unassigned"
-}
-
 fn detail_lines(current: Status, calendar: Calendar?) -> List<Text> {
   binding = current.numbers
   meals = binding.choices.map(choice => "{choice.guests} {choice.meal}, ").join("")
