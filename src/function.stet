@@ -1,9 +1,14 @@
 // One function of an event, such as a lunch or a reception, as its counts and answers arrive.
+//
+// A method that takes an entry has two kinds of claim before its code. Those under "The rules" tie
+// it to rules.stet, which says exactly what it does. Those under "The promises" say part of that
+// again from the client's or the kitchen's side (promises.stet), in case the rules are wrong too.
 import ./calendar { Calendar }
 import ./guarantee { Guarantee }
 import ./harms
 import ./head_count { HeadCount }
 import ./numbers { Numbers }
+import ./promises
 import ./refusal { Refusal }
 import ./revisions { Revisions }
 import ./rules
@@ -189,67 +194,30 @@ pub fn Function.submit(
   guests: Guests,
   meals: Map<Text, Guests>? = none,
 ) fails Refusal {
+  // The rules.
   claim if fails { identical(self, old self) }
   claim if succeeds { rules.is_dated(old self, self, at) }
   claim succeeds == rules.can_count(old self, at, id, guests, meals)
-
   claim if succeeds {
     rules.took_count(old self, self, at, id, rules.asked_count(old self, guests, meals))
   }
 
-  // A count that leaves out the meals never changes what the client has chosen.
-  claim if meals is none {
-    (@request?.count else @agreed).choices == (old (@request?.count else @agreed)).choices
-  }
-
-  // Whatever else a count asks for, it never costs the client an agreed meal that they still want.
-  claim every i, choice in @agreed.choices {
-    wanted = match meals {
-      some(given) => given.get(choice.meal) else 0
-      none => (old (@request?.count else @agreed)).choices[i].guests
-    }
-
-    choice.guests >= min(wanted, (old @agreed).choices[i].guests)
-  }
-
-  // A count that waits costs the client only the agreed meals that no longer fit the guests.
-  claim if succeeds and @request is not none {
-    @agreed.choices.sum(choice => choice.guests)
-      == min((old @agreed).choices.sum(choice => choice.guests), @agreed.guests)
-  }
-
-  // The client gets all of the reduction that was shown as available, and no more.
-  claim if succeeds and guests <= old @guarantee.guests {
-    @guarantee.guests == max(guests, old @guarantee.guests - (old self).reduction_available(at))
-  }
-
-  // The client never has to pay for a rise that they didn't ask for.
-  claim @guarantee.guests <= max(guests, old @guarantee.guests)
-
-  // No count waits up to a time that was ever shown as the deadline for consent.
-  claim every asked_at: Moment {
-    if succeeds
-        and (old self).consent_needed(asked_at) is some(:after(deadline))
-        and at <= deadline {
-      @request is none
-    }
-  }
-
-  // No count is lost: it's agreed in full, or it's late and waits for the kitchen.
+  // The promises, as a second check.
+  claim if meals is none { promises.keeps_choices(old self, self) }
+  claim promises.keeps_wanted_meals(old self, self, meals)
+  claim if succeeds and @request is not none { promises.keeps_meals_that_fit(old self, self) }
+  claim if succeeds { promises.gives_reduction_shown(old self, self, at, guests) }
+  claim promises.rises_only_as_asked(old self, self, guests)
+  claim if succeeds { promises.honors_consent_deadline(old self, self, at) }
   claim if succeeds {
-    match @request {
-      none => @agreed == rules.asked_count(old self, guests, meals)
-      some(request) => @is_late(at)
-        and request.id == id
-        and request.count == rules.asked_count(old self, guests, meals)
-    }
+    promises.loses_no_count(self, at, id, rules.asked_count(old self, guests, meals))
   }
 
   if @count_ids.has(id) { fail Refusal.repeated_id(id) }
   @check_time(at)
   asked = match meals {
     some(given) => HeadCount(@menu, guests, given)
-    none => (@request?.count else @agreed).with_guests(guests)
+    none => @standing_count().with_guests(guests)
   }
 
   has_to_wait = @is_late(at) and asked.exceeds(@guarantee.guests, @agreed)
@@ -261,6 +229,7 @@ pub fn Function.submit(
 
 // The kitchen names the request, so that an answer to an old one can't commit it to a newer one.
 pub fn Function.accept(edit self, at: Moment, id: Str) fails Refusal {
+  // The rules.
   claim if fails { identical(self, old self) }
   claim succeeds == rules.can_answer(old self, at, id)
   claim if succeeds { rules.is_dated(old self, self, at) }
@@ -272,39 +241,23 @@ pub fn Function.accept(edit self, at: Moment, id: Str) fails Refusal {
   @settle(at, count, wanted_guarantee: max(count.guests, @guarantee.guests))
 }
 
-// This is `accept` in a form that claims can call. It returns none if the acceptance is refused.
-fn after_accepting(state: Function, at: Moment, id: Str) -> Function? {
-  var next = state
-  next.accept(at, id) catch _ { return none }
-  next
-}
-
 // Accepts the request for `guests` in all, and declines the rest of its guests. Its meal choices
 // come with it, and only the client can say which would go, so a part that they outnumber is
 // refused.
 pub fn Function.accept_part(edit self, at: Moment, id: Str, guests: Guests) fails Refusal {
+  // The rules.
   claim if fails { identical(self, old self) }
   claim succeeds == rules.can_accept_part(old self, at, id, guests)
   claim if succeeds { rules.is_dated(old self, self, at) }
   claim if succeeds { rules.took_part(old self, self, guests) }
 
-  // The kitchen is bound to just the number that it named, and the client asked for that many.
-  claim if succeeds { @numbers().guarantee == guests }
+  // The promises, as a second check.
+  claim if succeeds { promises.binds_part_named(self, guests) }
+  claim if succeeds { promises.stays_within_request(old self, self) }
+  claim if succeeds { promises.leaves_allowance(old self, self, at, guests) }
+  claim if succeeds { promises.issues_one_revision(old self, self) }
   claim if succeeds {
-    (old @request) is some(request) and @guarantee.guests <= request.count.guests
-  }
-
-  // It neither uses nor adds to an allowance. Until the first cutoff, the whole guarantee can go.
-  claim if succeeds {
-    @reduction_available(at)
-      == if @period(at) is none { guests } else { (old self).reduction_available(at) }
-  }
-
-  claim if succeeds { @revisions.issued.size == (old @revisions).issued.size + 1 }
-
-  // A part that names all of the guests does just what `accept` does.
-  claim if succeeds and (old @request) is some(request) and request.count.guests == guests {
-    after_accepting(old self, at, id) is some(accepted) and identical(self, accepted)
+    promises.whole_part_is_acceptance(old self, self, at, id, guests)
   }
 
   asked = @requested_count(at, id)
@@ -314,11 +267,14 @@ pub fn Function.accept_part(edit self, at: Moment, id: Str, guests: Guests) fail
 }
 
 pub fn Function.decline(edit self, at: Moment, id: Str) fails Refusal {
+  // The rules.
   claim if fails { identical(self, old self) }
   claim succeeds == rules.can_answer(old self, at, id)
   claim if succeeds { rules.is_dated(old self, self, at) }
   claim if succeeds { rules.took_decline(old self, self) }
-  claim @numbers() == (old self).numbers()
+
+  // The promises, as a second check.
+  claim promises.keeps_numbers(old self, self)
 
   _ = @requested_count(at, id)
   @settle(at, @agreed, wanted_guarantee: @guarantee.guests)
@@ -333,6 +289,7 @@ pub fn Function.acknowledge(
   revision: Int,
   cook_for: MealCount? = none,
 ) fails Refusal {
+  // The rules.
   claim if fails { identical(self, old self) }
   claim identical(self, Function { ..old self, revisions: @revisions })
   claim succeeds == rules.can_acknowledge(old self, at, revision, cook_for)
@@ -340,13 +297,16 @@ pub fn Function.acknowledge(
     rules.took_acknowledgment(old self, self, department, revision)
   }
 
-  // A department is never taken to have acknowledged another number than the one that it saw.
+  // The promises, as a second check.
   claim if succeeds and cook_for is some(seen) {
-    every each in @revisions.issued { each.number != revision or each.numbers.prepare == seen }
+    promises.matches_number_seen(self, revision, seen)
   }
 
   @revisions.acknowledge(at, department, revision, cook_for)
 }
+
+// Returns the count whose choices are repeated by one that leaves out the meals.
+fn Function.standing_count(self) -> read HeadCount { @request?.count else @agreed }
 
 fn Function.requested_count(self, at: Moment, id: Str) -> HeadCount {
   @check_time(at)
