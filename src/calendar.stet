@@ -36,8 +36,13 @@ fn Calendar.is_business_day(self, day: Day) -> Bool {
 }
 
 // Returns the moment that's meant by "by noon, three business days before".
-internal fn Calendar.deadline(self, starts: Moment, count: BusinessDays, by: ClockTime) -> Moment {
-  @zone.moment_of(@count_back(@zone.day_of(starts), count), by)
+internal fn Calendar.deadline(
+  self,
+  original_start: Moment,
+  count: BusinessDays,
+  by: ClockTime,
+) -> Moment {
+  @zone.moment_of(@count_back(@zone.day_of(original_start), count), by)
 }
 
 // Returns the business day that's `count` of them before `start`, which itself never counts.
@@ -97,10 +102,10 @@ spec fn Calendar.business_days_between(self, first: Day, end: Day) -> Int {
 pub proof fn holidays_never_delay(
   usual: Calendar,
   closed: Calendar,
-  starts: Moment,
+  original_start: Moment,
   count: BusinessDays,
 ) {
-  spec start = usual.zone.day_of(starts)
+  spec start = usual.zone.day_of(original_start)
 
   require closed.weekend == usual.weekend and closed.holidays.dates.has_all(usual.holidays.dates)
 

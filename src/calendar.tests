@@ -41,12 +41,12 @@ test "counting goes on past years of holidays, and before the year 0" {
 test "adding a holiday never makes a deadline later" (seed: u32, by: ClockTime) {
   var rng = random.new(seed)
   plan = random_events.plan(edit rng, has_calendar: true)
-  var hotel = copy (plan.calendar else panic("it was asked for"))
+  var calendar = copy (plan.calendar else panic("it was asked for"))
   for _, planned in plan.functions {
     for count in 1..=5 {
-      before = hotel.deadline(planned.starts, count, by)
-      hotel.holidays.dates.add(time.date(planned.starts - 24h * rng.below(10)))
-      expect hotel.deadline(planned.starts, count, by) <= before
+      before = calendar.deadline(planned.starts, count, by)
+      calendar.holidays.dates.add(time.date(planned.starts - 24h * rng.below(10)))
+      expect calendar.deadline(planned.starts, count, by) <= before
     }
   }
 }

@@ -5,7 +5,7 @@ import ./function { Function }
 import ./harms
 import ./refusal { Refusal }
 import ./rules
-import ./schedule { Schedule }
+import ./schedule { Schedule, Timing }
 import ./status { Status }
 import ./terms { Guests, MealCount, Terms }
 
@@ -140,12 +140,11 @@ spec fn is_as_planned(name: Str, state: Function, plan: Plan) -> Bool {
     and state.starts == planned.starts
     and state.menu == planned.menu.keys()
     and state.terms == (planned.terms else plan.terms)
-    and state.schedule == Schedule(
-      planned.terms else plan.terms,
-      planned.starts,
-      planned.original_start else planned.starts,
-      plan.calendar,
-    )
+    and state.schedule == Schedule(planned.terms else plan.terms, Timing {
+      starts: planned.starts,
+      original_start: planned.original_start else planned.starts,
+      calendar: plan.calendar,
+    })
 }
 
 fn Event.new(plan: Plan) -> Event {
@@ -161,7 +160,7 @@ fn Event.new(plan: Plan) -> Event {
       planned.menu,
       planned.terms else plan.terms,
       plan.calendar,
-      planned.original_start,
+      original_start: planned.original_start,
     )
   }
 

@@ -12,7 +12,7 @@ import ./promises
 import ./refusal { Refusal }
 import ./revisions { Revisions }
 import ./rules
-import ./schedule { Schedule, TimedCutoff, moving_keeps_deadlines }
+import ./schedule { Schedule, TimedCutoff, Timing, moving_keeps_deadlines }
 import ./terms { Guests, MealCount, Terms }
 
 // A late count that has an increase, and so waits for the kitchen's answer.
@@ -82,32 +82,24 @@ pub fn Function.new(
   calendar: Calendar? = none,
   original_start: Moment? = none,
 ) -> Function {
-  spec original = original_start else starts
+  spec given = Timing { starts, original_start: original_start else starts, calendar }
 
   require calendar is not none or not terms.needs_calendar(), "business days need a calendar"
   claim result.starts == starts and result.menu == meals.keys() and result.terms == terms
-  claim result.schedule == Schedule(terms, starts, original_start else starts, calendar)
+  claim result.schedule == Schedule(terms, given)
   claim rules.is_blank(result)
 
-  // It has exactly the deadlines that it had before it was moved. The earliest Moment is left out,
-  // since a lead that reaches further back may be clamped to it.
+  // It has exactly the deadlines that it had before it was moved.
   claim every at: Moment {
-    if at > harms.earliest_moment {
-      harms.has_same_deadlines(
-        result.schedule,
-        starts,
-        Schedule(terms, original, original, calendar),
-        original,
-        at,
-      )
-    }
+    if at > promises.earliest_moment { promises.keeps_deadlines(result.schedule, terms, given, at) }
   } by {
-    moving_keeps_deadlines(terms, starts, original, calendar, at)
+    moving_keeps_deadlines(terms, given, at)
   }
 
   menu = meals.keys()
   agreed = HeadCount.nobody(menu)
-  schedule = Schedule(terms, starts, original_start else starts, calendar)
+  timing = Timing { starts, original_start: original_start else starts, calendar }
+  schedule = Schedule(terms, timing)
   Function { starts, menu, terms, schedule, agreed, guarantee: Guarantee(), revisions: Revisions() }
 }
 

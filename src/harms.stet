@@ -69,22 +69,3 @@ pub spec fn was_accepted(log: [Entry], name: Str, revision: Revision) -> Bool {
     }
   }
 }
-
-pub const earliest_moment = Moment.epoch() - 1us * (1 << 59)
-
-// Moving a function changes neither whether consent is needed at a time, nor the cutoff in force.
-pub spec fn has_same_deadlines(
-  moved: Schedule,
-  starts: Moment,
-  before: Schedule,
-  original_start: Moment,
-  at: Moment,
-) -> Bool {
-  moved.needs_consent(starts - at) == before.needs_consent(original_start - at)
-    and match (moved.cutoff_at(starts - at), before.cutoff_at(original_start - at)) {
-      (some(now), some(was)) => starts - now.lead == original_start - was.lead
-        and now.allowance_percent == was.allowance_percent
-      (none, none) => true
-      else => false
-    }
-}

@@ -31,8 +31,8 @@ test "a local date runs from one local midnight to the next" {
 }
 
 fn resolved(name: Str, day: Str, clock: Str) -> Text {
-  hotel = zone_named(name)
-  hotel.format(hotel.moment_of(date(day).day_number(), ClockTime.read(clock) else never))
+  time_zone = zone_named(name)
+  time_zone.format(time_zone.moment_of(date(day).day_number(), ClockTime.read(clock) else never))
 }
 
 test resolved {
@@ -47,24 +47,25 @@ test resolved {
 }
 
 test "the days go on before the year 0 and after 9999" {
-  hotel = zone_named(each("America/New_York", "Asia/Tokyo"))
+  time_zone = zone_named(each("America/New_York", "Asia/Tokyo"))
   day = each(date("0000-01-01").day_number() - 1, date("9999-12-31").day_number())
   clock = ClockTime { hour: 12, minute: 30 }
-  expect hotel.moment_of(day + 1, clock) - hotel.moment_of(day, clock) == 24h
+  expect time_zone.moment_of(day + 1, clock) - time_zone.moment_of(day, clock) == 24h
 }
 
 // Otherwise a holiday that moved a deadline to an earlier day could make it later.
 test "around every zone's clock changes, the same time on an earlier day is never later" {
   for name in tzdata.names() {
-    hotel = zone_named(name)
+    time_zone = zone_named(name)
     var at = moment("1800-01-01T00:00:00Z")
-    while hotel.rules.next_change(at) is some(change) and change < moment("2060-01-01T00:00:00Z") {
+    while time_zone.rules.next_change(at) is some(change)
+        and change < moment("2060-01-01T00:00:00Z") {
       // These are the two ends of the stretch that the clocks skip or repeat.
       for side in [at, change] {
-        shown = time.time_of_day(change + 1s * hotel.rules.offset_at(side).seconds)
+        shown = time.time_of_day(change + 1s * time_zone.rules.offset_at(side).seconds)
         clock = ClockTime { hour: shown.hour, minute: shown.minute }
-        first = hotel.day_of(change) - 2
-        expect List.filled_by(5, i => hotel.moment_of(first + i, clock)).is_sorted()
+        first = time_zone.day_of(change) - 2
+        expect List.filled_by(5, i => time_zone.moment_of(first + i, clock)).is_sorted()
       }
 
       at = change

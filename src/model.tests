@@ -199,15 +199,15 @@ fn Model.deadline(self, hours: Hours?, days: BusinessDays?, clock: ClockTime?) -
   start = @plan.functions[@name].original_start else @starts()
   if hours is some(count) { return start - 1h * count }
 
-  (some(hotel), some(count), some(by)) =
+  (some(calendar), some(count), some(by)) =
     (@plan.calendar, days, clock) else panic("the plan is valid")
-  rules = tzdata.load(hotel.zone.name) else panic("the zone is known")
-  weekend = hotel.weekend.map(weekday => weekday.name)
+  rules = tzdata.load(calendar.zone.name) else panic("the zone is known")
+  weekend = calendar.weekend.map(weekday => weekday.name)
   var date = rules.to_local(start).date, counted = 0
   while counted < count {
     date = date.plus_days(-1) else panic("no test goes back that far")
     weekday = zone.format("%A", date.start_of_day()).lower_ascii()
-    if not weekend.has(weekday) and not hotel.holidays.dates.has(date) { counted += 1 }
+    if not weekend.has(weekday) and not calendar.holidays.dates.has(date) { counted += 1 }
   }
 
   // The offset from before any clock change applies, unless the clocks show the time after it.

@@ -5,7 +5,29 @@
 // claims use them.
 import ./function { Function }
 import ./head_count { Choice, HeadCount }
-import ./terms { Guests }
+import ./schedule { Schedule, Timing }
+import ./terms { Guests, Terms }
+
+// A Moment's range begins 2^59 microseconds, or about 18,000 years, before 1970. A deadline that's
+// further back may be clamped to this, so `keeps_deadlines` is only claimed for later times.
+pub const earliest_moment = Moment.epoch() - 1us * (1 << 59)
+
+// Moving a function changes neither whether consent is needed at a time, nor the cutoff in force.
+pub spec fn keeps_deadlines(moved: Schedule, terms: Terms, timing: Timing, at: Moment) -> Bool {
+  Timing { starts, original_start, .. } = timing
+  unmoved = Schedule(terms, before_moving(timing))
+  moved.needs_consent(starts - at) == unmoved.needs_consent(original_start - at)
+    and match (moved.cutoff_at(starts - at), unmoved.cutoff_at(original_start - at)) {
+      (some(now), some(was)) => starts - now.lead == original_start - was.lead
+        and now.allowance_percent == was.allowance_percent
+      (none, none) => true
+      else => false
+    }
+}
+
+pub spec fn before_moving(timing: Timing) -> Timing {
+  Timing { ..timing, starts: timing.original_start }
+}
 
 // What the client last chose, whether or not the kitchen has agreed to it.
 spec fn client_choices(state: Function) -> List<Choice> {

@@ -32,7 +32,7 @@ const venues: List<(Text, Text)> = [
 pub fn plan(edit rng: Rng, has_calendar: Bool) -> Plan {
   (zone, midnight) = venues[rng.below(venues.size)]
   opens = if has_calendar { moment(midnight) } else { dinner_time }
-  hotel = if has_calendar { random_calendar(edit rng, zone, opens) } else { none }
+  calendar = if has_calendar { random_calendar(edit rng, zone, opens) } else { none }
 
   var functions = Map<Text, FunctionPlan>()
   for name in some_of(edit rng, ["dinner", "brunch", "tea"]) {
@@ -42,7 +42,7 @@ pub fn plan(edit rng: Rng, has_calendar: Bool) -> Plan {
   }
 
   departments = some_of(edit rng, ["kitchen", "service", "billing"])
-  Plan { calendar: hotel, terms: random_terms(edit rng, has_calendar), departments, functions }
+  Plan { calendar, terms: random_terms(edit rng, has_calendar), departments, functions }
 }
 
 // Moves each function by up to five days either way, and has it give its original start.

@@ -99,8 +99,6 @@ fn revision_table(current: Status, calendar: Calendar?) -> Text {
 }
 
 fn format_time(at: Moment, calendar: Calendar?) -> Text {
-  if calendar is some(local) { return local.zone.format(at) }
-
   // Unlike a Moment, a Timestamp prints no fraction for a whole second.
-  "{time.Timestamp.of(at)}"
+  calendar?.zone.format(at) else "{time.Timestamp.of(at)}"
 }

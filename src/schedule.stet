@@ -3,10 +3,17 @@
 // Each is kept as its lead, the time from it to the start, since `hours_before` can reach further
 // back than a Moment does. A lead is negative if the deadline falls after the start.
 import ./calendar { Calendar }
-import ./harms
+import ./promises
 import ./terms { Deadline, Guests, Percent, Terms }
 
 part proofs/schedule
+
+// All that decides where one function's deadlines fall, apart from the terms.
+internal data Timing {
+  starts: Moment,            // Leads are measured to this.
+  original_start: Moment,    // Deadlines count back from this. It's `starts` until a move.
+  calendar: read Calendar?,  // It's borrowed, so that each function doesn't copy the holidays.
+}
 
 pub data TimedCutoff { lead: Duration, allowance_percent: Percent }
 
@@ -16,19 +23,13 @@ pub type Schedule {
 }
   claim are_in_time_order(@cutoffs) and never_loosen(@cutoffs)
 
-// The deadlines count back from `original_start`, which is `starts` unless the function was moved.
-internal fn Schedule.new(
-  terms: Terms,
-  starts: Moment,
-  original_start: Moment,
-  hotel: Calendar?,
-) -> Schedule {
-  proved require hotel is not none or not terms.needs_calendar()
-  spec listed = timed_cutoffs(terms, starts, original_start, hotel)
+internal fn Schedule.new(terms: Terms, timing: Timing) -> Schedule {
+  proved require timing.calendar is not none or not terms.needs_calendar()
+  spec listed = timed_cutoffs(terms, timing)
 
   claim never panics
   claim terminates
-  claim result.consent_lead == lead_of(terms.consent_deadline(), starts, original_start, hotel)
+  claim result.consent_lead == lead_of(terms.consent_deadline(), timing)
   claim are_those_not_ignored(result.cutoffs, listed)
 
   // Once a cutoff has passed, the one in force is that one, or one that's listed after it.
@@ -37,44 +38,39 @@ internal fn Schedule.new(
   }
 
   Schedule {
-    cutoffs: without_ignored(timed_cutoffs(terms, starts, original_start, hotel)),
-    consent_lead: lead_of(terms.consent_deadline(), starts, original_start, hotel),
+    cutoffs: without_ignored(timed_cutoffs(terms, timing)),
+    consent_lead: lead_of(terms.consent_deadline(), timing),
   }
 }
 
-fn timed_cutoffs(
-  terms: Terms,
-  starts: Moment,
-  original_start: Moment,
-  hotel: Calendar?,
-) -> List<TimedCutoff> {
-  proved require hotel is not none or not terms.needs_calendar()
+fn timed_cutoffs(terms: Terms, timing: Timing) -> List<TimedCutoff> {
+  proved require timing.calendar is not none or not terms.needs_calendar()
   claim result.size == terms.cutoffs.size and never_loosen(result)
   claim every i, cutoff in terms.cutoffs {
-    result[i].lead == lead_of(cutoff.deadline(), starts, original_start, hotel)
+    result[i].lead == lead_of(cutoff.deadline(), timing)
       and result[i].allowance_percent == cutoff.allowance_percent
   }
 
   terms.cutoffs.map(cutoff => TimedCutoff {
-    lead: lead_of(cutoff.deadline(), starts, original_start, hotel),
+    lead: lead_of(cutoff.deadline(), timing),
     allowance_percent: cutoff.allowance_percent,
   })
 }
 
-fn lead_of(
-  deadline: Deadline,
-  starts: Moment,
-  original_start: Moment,
-  hotel: Calendar?,
-) -> Duration {
-  proved require hotel is not none or deadline is :hours(_)
+fn lead_of(deadline: Deadline, timing: Timing) -> Duration {
+  proved require timing.calendar is not none or deadline is :hours(_)
   claim never panics
   claim terminates
-  claim if deadline is :hours(count) { result == (starts - original_start) + 1h * count }
+  claim if deadline is :hours(count) {
+    result == (timing.starts - timing.original_start) + 1h * count
+  }
 
   match deadline {
-    :hours(count) => (starts - original_start) + 1h * count
-    :business_days(count, by) => starts - (hotel else never).deadline(original_start, count, by)
+    :hours(count) => (timing.starts - timing.original_start) + 1h * count
+    :business_days(count, by) => {
+      calendar = timing.calendar else never
+      timing.starts - calendar.deadline(timing.original_start, count, by)
+    }
   }
 }
 

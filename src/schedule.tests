@@ -2,7 +2,15 @@ import ./samples {
   dinner_time, five_percent, hotel_terms, in_days, moment, new_york, rise_only, ten_percent, timed,
 }
 
-fn hotel_schedule() -> Schedule { Schedule(hotel_terms, dinner_time, dinner_time, none) }
+fn schedule_for(
+  given: Terms,
+  starts: Moment = dinner_time,
+  calendar: Calendar? = none,
+) -> Schedule {
+  Schedule(given, Timing { starts, original_start: starts, calendar })
+}
+
+fn hotel_schedule() -> Schedule { schedule_for(hotel_terms) }
 
 test "a cutoff is in force from just after its time" {
   expect hotel_schedule().cutoff_at(336h) is none
@@ -34,7 +42,7 @@ fn mixed_cutoffs(starts: Str) -> List<(Int, Percent)> {
     consent_hours_before: 0,
   }
 
-  Schedule(mixed, moment(starts), moment(starts), new_york()).cutoffs
+  schedule_for(mixed, moment(starts), new_york()).cutoffs
     .map(each => (each.lead / 1h, each.allowance_percent))
 }
 
@@ -46,7 +54,6 @@ test mixed_cutoffs {
 }
 
 test "hours can reach back before the earliest moment" {
-  ancient =
-    Schedule(Terms { cutoffs: [], consent_hours_before: 1 << 56 }, dinner_time, dinner_time, none)
+  ancient = schedule_for(Terms { cutoffs: [], consent_hours_before: 1 << 56 })
   expect ancient.needs_consent(dinner_time - Moment.from_seconds(-576_460_752_304))
 }

@@ -1,31 +1,20 @@
 // Why a function that's moved keeps its deadlines.
 part of schedule
 
-internal proof fn moving_keeps_deadlines(
-  terms: Terms,
-  starts: Moment,
-  original: Moment,
-  hotel: Calendar?,
-  at: Moment,
-) {
-  require hotel is not none or not terms.needs_calendar(), at > harms.earliest_moment
-  claim harms.has_same_deadlines(
-    Schedule(terms, starts, original, hotel),
-    starts,
-    Schedule(terms, original, original, hotel),
-    original,
-    at,
-  )
+internal proof fn moving_keeps_deadlines(terms: Terms, timing: Timing, at: Moment) {
+  require timing.calendar is not none or not terms.needs_calendar(), at > promises.earliest_moment
+  claim promises.keeps_deadlines(Schedule(terms, timing), terms, timing, at)
 
   // The same cutoffs have passed, so the last of them is the same one.
-  moved = timed_cutoffs(terms, starts, original, hotel)
-  before = timed_cutoffs(terms, original, original, hotel)
+  Timing { starts, original_start, .. } = timing
+  moved = timed_cutoffs(terms, timing)
+  unmoved = timed_cutoffs(terms, promises.before_moving(timing))
   prove every i in 0..moved.size {
-    (starts - at < moved[i].lead) == (original - at < before[i].lead)
-      and starts - moved[i].lead == original - before[i].lead
-      and moved[i].allowance_percent == before[i].allowance_percent
+    (starts - at < moved[i].lead) == (original_start - at < unmoved[i].lead)
+      and starts - moved[i].lead == original_start - unmoved[i].lead
+      and moved[i].allowance_percent == unmoved[i].allowance_percent
   }
 
   prove moved.find_last_where(cutoff => starts - at < cutoff.lead)
-    == before.find_last_where(cutoff => original - at < cutoff.lead)
+    == unmoved.find_last_where(cutoff => original_start - at < cutoff.lead)
 }
