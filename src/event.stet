@@ -51,7 +51,7 @@ pub Count is Json { null_is_none = false }
 // The part of a request that the kitchen accepts. `guests` is the new total, not the number added.
 pub data Part { id: Text, guests: Guests }
 
-// `cook_for` is the number that the department saw, which has to be the revision's.
+// `cook_for` is the number that the department saw, which has to be the revision's `prepare`.
 pub data Acknowledgment { department: Text, revision: Int, cook_for: MealCount? = none }
 
 type Event { departments: Set<Text>, functions: Map<Text, Function> }

@@ -64,7 +64,9 @@ pub type Function {
   }
 
   // A revision is never rewritten, and only an acknowledgment takes one off a department's list.
-  claim every method except [acknowledge] { rules.only_issued(old self, self) }
+  claim every method except [acknowledge] {
+    rules.kept_revisions_and_acknowledgments(old self, self)
+  }
 
   // Once it's late, nothing but the kitchen's acceptance gives it more to cook. `settle` is a
   // private helper, and the claim covers its callers.
@@ -188,7 +190,7 @@ pub fn Function.submit(
 ) fails Refusal {
   // The rules.
   claim if fails { identical(self, old self) }
-  claim if succeeds { rules.is_dated(old self, self, at) }
+  claim if succeeds { rules.revised_exactly_if_changed(old self, self, at) }
   claim succeeds == rules.can_count(old self, at, id, guests, meals)
   claim if succeeds {
     rules.took_count(old self, self, at, id, rules.asked_count(old self, guests, meals))
@@ -224,7 +226,7 @@ pub fn Function.accept(edit self, at: Moment, id: Str) fails Refusal {
   // The rules.
   claim if fails { identical(self, old self) }
   claim succeeds == rules.can_answer(old self, at, id)
-  claim if succeeds { rules.is_dated(old self, self, at) }
+  claim if succeeds { rules.revised_exactly_if_changed(old self, self, at) }
   claim if succeeds { rules.took_acceptance(old self, self) }
 
   count = @requested_count(at, id)
@@ -240,7 +242,7 @@ pub fn Function.accept_part(edit self, at: Moment, id: Str, guests: Guests) fail
   // The rules.
   claim if fails { identical(self, old self) }
   claim succeeds == rules.can_accept_part(old self, at, id, guests)
-  claim if succeeds { rules.is_dated(old self, self, at) }
+  claim if succeeds { rules.revised_exactly_if_changed(old self, self, at) }
   claim if succeeds { rules.took_part(old self, self, guests) }
 
   // The promises, as a second check.
@@ -262,7 +264,7 @@ pub fn Function.decline(edit self, at: Moment, id: Str) fails Refusal {
   // The rules.
   claim if fails { identical(self, old self) }
   claim succeeds == rules.can_answer(old self, at, id)
-  claim if succeeds { rules.is_dated(old self, self, at) }
+  claim if succeeds { rules.revised_exactly_if_changed(old self, self, at) }
   claim if succeeds { rules.took_decline(old self, self) }
 
   // The promises, as a second check.
@@ -273,7 +275,7 @@ pub fn Function.decline(edit self, at: Moment, id: Str) fails Refusal {
 }
 
 // This may come after the start, and in any order, since it doesn't affect the numbers. `cook_for`
-// is the number that the department saw, which has to be the revision's.
+// is the number that the department saw, which has to be the revision's `prepare`.
 pub fn Function.acknowledge(
   edit self,
   at: Moment,

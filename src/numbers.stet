@@ -5,6 +5,8 @@ import ./terms { Guests, Terms }
 pub type Numbers {
   pub readonly expected: Guests,  // The client's count, less any increase that lacks consent.
   pub readonly guarantee: Guests,
+  // The guarantee plus the overset. It's the report's "Cook for", and an acknowledgment's
+  // `cook_for`.
   pub readonly prepare: Int,
   pub readonly choices: List<Choice>,
   pub readonly unassigned: Int,  // Meals that nobody has chosen, including the overset.

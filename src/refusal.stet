@@ -13,6 +13,8 @@ pub type Refusal =
   | out_of_order(latest: Moment)
   | already_started
   | not_issued(revision: Int)
+  // `issued` is the number of meals that the revision says to cook for, and `seen` is the number
+  // that the acknowledgment gave.
   | wrong_cook_for(revision: Int, issued: Int, seen: Int)
 
 pub Refusal is Shown {
@@ -30,8 +32,8 @@ pub Refusal is Shown {
       :out_of_order(latest) => "the function already has a later count or answer, at {latest}"
       :already_started => "the function had already started"
       :not_issued(revision) => "revision {revision} hadn't been issued"
-      :wrong_cook_for(revision, issued, seen) =>
-        "revision {revision} says to cook for {issued}, not {seen}"
+      :wrong_cook_for(revision, prepare, seen) =>
+        "revision {revision} says to cook for {prepare}, not {seen}"
     }
   }
 }

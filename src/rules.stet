@@ -17,7 +17,8 @@ pub spec fn can_take(state: Function, entry: Entry) -> Bool {
 
 // The function took the entry as the action that it is, with the entry's own time and details.
 pub spec fn took(before: Function, after: Function, entry: Entry) -> Bool {
-  is_revised = is_dated(before, after, entry.at) and only_issued(before, after)
+  is_revised = revised_exactly_if_changed(before, after, entry.at)
+    and kept_revisions_and_acknowledgments(before, after)
   has_same_plan(before, after) and spent_allowance(before, after) and match entry.action {
     :count(count) => is_revised
       and asked_count(before, count.guests, count.meals) returns asked
@@ -163,7 +164,7 @@ pub spec fn took_decline(before: Function, after: Function) -> Bool {
 
 // A count or an answer issues one revision if it changes the numbers, and otherwise none. That
 // revision bears the entry's own time, and not, say, that of the request which it accepts.
-pub spec fn is_dated(before: Function, after: Function, at: Moment) -> Bool {
+pub spec fn revised_exactly_if_changed(before: Function, after: Function, at: Moment) -> Bool {
   earlier = before.revisions.issued
   issued = after.revisions.issued
   after.latest == at
@@ -185,7 +186,8 @@ pub spec fn has_same_plan(a: Function, b: Function) -> Bool {
   a.starts == b.starts and a.menu == b.menu and a.terms == b.terms and a.schedule == b.schedule
 }
 
-pub spec fn only_issued(before: Function, after: Function) -> Bool {
+// Revisions may have been added, but none was rewritten, and no department acknowledged any.
+pub spec fn kept_revisions_and_acknowledgments(before: Function, after: Function) -> Bool {
   before.revisions.issued.is_prefix_of(after.revisions.issued) and every name: Text {
     after.revisions.acknowledged_by(name) == before.revisions.acknowledged_by(name)
   }

@@ -1,5 +1,7 @@
-// Why a replay up to a time can take every entry that the whole log's replay takes by that time.
+// The two arguments behind `replay`: why it never panics, and why its statuses are harmless.
 part of event
+
+// First, a replay up to a time can take every entry that the whole log's replay takes by that time.
 
 spec fn Event.is_view_of(self, whole: Event, as_of: Moment) -> Bool {
   every name, then in @functions {
@@ -62,6 +64,8 @@ proof fn has_one_outcome(
   prove next_a.agreed == next_b.agreed
   prove next_a.guarantee.guests == next_b.guarantee.guests
 }
+
+// Second, the log explains all that a status shows, as harms.stet requires.
 
 // The log has an entry for each of this function's acknowledgments and late rises.
 spec fn is_explained(name: Str, state: Function, log: [Entry], as_of: Moment) -> Bool {
