@@ -43,10 +43,11 @@ test "adding a holiday never makes a deadline later" (seed: u32, by: ClockTime) 
   plan = random_events.plan(edit rng, has_calendar: true)
   var calendar = copy (plan.calendar else panic("it was asked for"))
   for _, planned in plan.functions {
+    original_start = planned.original_start else planned.starts
     for count in 1..=5 {
-      before = calendar.deadline(planned.starts, count, by)
-      calendar.holidays.dates.add(time.date(planned.starts - 24h * rng.below(10)))
-      expect calendar.deadline(planned.starts, count, by) <= before
+      before = calendar.deadline(original_start, count, by)
+      calendar.holidays.dates.add(time.date(original_start - 24h * rng.below(10)))
+      expect calendar.deadline(original_start, count, by) <= before
     }
   }
 }

@@ -173,13 +173,14 @@ test "a replay agrees with the plain model for any calendar, terms, functions an
   seed: u32,
 ) {
   var rng = random.new(seed)
-  var plan = random_events.plan(edit rng, has_calendar: each(false, true))
-  if each(false, true) { random_events.move_functions(edit rng, edit plan) }
-  var log = random_events.log(edit rng, plan)
-  if each(false, true) { random_events.add_cook_for(edit rng, plan, edit log) }
-  var times: List<Moment> = [dinner_time + 900_000h]
-  for offset in [-1us, 0us, 0us, 1us] { times.push(log[rng.below(log.size)].at + offset) }
-  expect_agreement(plan, log, times)
+  has_calendar = each(false, true)
+  for _ in 0..4 {
+    plan = random_events.plan(edit rng, has_calendar)
+    log = random_events.log(edit rng, plan)
+    var times: List<Moment> = [dinner_time + 900_000h]
+    for offset in [-1us, 0us, 0us, 1us] { times.push(log[rng.below(log.size)].at + offset) }
+    expect_agreement(plan, log, times)
+  }
 }
 
 test "a replay agrees with the plain model on an empty log" {

@@ -1,4 +1,5 @@
-import random
+import random { Rng }
+import ./event { Plan }
 import ./local_time { ClockTime }
 import ./random_events
 import ./samples {
@@ -307,10 +308,7 @@ fn Function.would_hold_a_rise(take self, at: Moment) -> Bool {
   @request is not none
 }
 
-test "a client who goes by the deadlines shown gets what was shown" (seed: u32) {
-  var rng = random.new(seed)
-  var plan = random_events.plan(edit rng, has_calendar: true)
-  if each(false, true) { random_events.move_functions(edit rng, edit plan) }
+fn expect_deadlines_as_shown(edit rng: Rng, plan: Plan) {
   for _, planned in plan.functions {
     var state =
       Function(planned.starts, planned.menu, plan.terms, plan.calendar, planned.original_start)
@@ -326,5 +324,13 @@ test "a client who goes by the deadlines shown gets what was shown" (seed: u32) 
         expect not state.would_hold_a_rise(deadline) and state.would_hold_a_rise(deadline + 1us)
       }
     }
+  }
+}
+
+test "a client who goes by the deadlines shown gets what was shown" (seed: u32) {
+  var rng = random.new(seed)
+  for _ in 0..2 {
+    plan = random_events.plan(edit rng, has_calendar: true)
+    expect_deadlines_as_shown(edit rng, plan)
   }
 }

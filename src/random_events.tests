@@ -36,24 +36,22 @@ pub fn plan(edit rng: Rng, has_calendar: Bool) -> Plan {
 
   var functions = Map<Text, FunctionPlan>()
   for name in some_of(edit rng, ["dinner", "brunch", "tea"]) {
-    menu = some_of(edit rng, ["beef", "fish", "vegan", "Beef"])
-    own_terms = if rng.below(3) == 0 { random_terms(edit rng, has_calendar) } else { none }
-    functions[name] = FunctionPlan { starts: opens + 12h * rng.below(8), menu, terms: own_terms }
+    functions[name] = random_function(edit rng, opens, has_calendar)
   }
 
   departments = some_of(edit rng, ["kitchen", "service", "billing"])
   Plan { calendar, terms: random_terms(edit rng, has_calendar), departments, functions }
 }
 
-// Moves each function by up to five days either way, and has it give its original start.
-pub fn move_functions(edit rng: Rng, edit planned: Plan) {
-  var functions = Map<Text, FunctionPlan>()
-  for name, was in planned.functions {
-    starts = was.starts + 12h * (rng.below(21) - 10)
-    functions[name] = FunctionPlan { ..was, starts, original_start: was.starts }
-  }
+// Half of them have been moved, by up to five days either way, and give their original start.
+fn random_function(edit rng: Rng, opens: Moment, has_calendar: Bool) -> FunctionPlan {
+  menu = some_of(edit rng, ["beef", "fish", "vegan", "Beef"])
+  own_terms = if rng.below(3) == 0 { random_terms(edit rng, has_calendar) } else { none }
+  booked = FunctionPlan { starts: opens + 12h * rng.below(8), menu, terms: own_terms }
+  if rng.below(2) == 0 { return booked }
 
-  planned.functions = functions
+  starts = booked.starts + 12h * (rng.below(21) - 10)
+  FunctionPlan { ..booked, starts, original_start: booked.starts }
 }
 
 // Shuffles the functions' entries together, with a few for one that isn't in the plan.
@@ -69,12 +67,12 @@ pub fn log(edit rng: Rng, planned: Plan) -> List<Entry> {
     }
   }
 
-  entries
+  with_cook_for(edit rng, planned, entries)
 }
 
 // Has most acknowledgments give a number to cook for: their revision's, one that's near it, its
-// guarantee, or the latest revision's.
-pub fn add_cook_for(edit rng: Rng, planned: Plan, edit entries: List<Entry>) {
+// guarantee, or the latest revision's. Those are only known once the model has run the log.
+fn with_cook_for(edit rng: Rng, planned: Plan, take entries: List<Entry>) -> List<Entry> {
   objections = model.objections(planned, entries)
   for name, _ in planned.functions {
     var plain = Model { plan: planned, name }
@@ -93,6 +91,8 @@ pub fn add_cook_for(edit rng: Rng, planned: Plan, edit entries: List<Entry>) {
       }
     }
   }
+
+  entries
 }
 
 fn random_calendar(edit rng: Rng, zone: Str, around: Moment) -> Calendar {
@@ -181,11 +181,16 @@ fn random_count(edit rng: Rng, id: Str, menu: Set<Text>, size: Int) -> Count {
   guests = if rng.below(6) > 0 { size * (90 + rng.below(25)) / 100 } else { rng.below(size * 4) }
   if rng.below(5) == 0 { return Count { id, guests } }
 
+  // Sometimes nearly every guest chooses, so that the choices can outnumber a part.
+  choosing = if rng.below(3) == 0 {
+    max(guests - 2 * menu.size, 0)
+  } else {
+    min(guests, size * 9 / 10)
+  }
+
   var meals = Map<Text, Guests>()
   for meal in menu.keys().reversed() {
-    if rng.below(10) > 0 {
-      meals[meal] = min(guests, size * 9 / 10) / menu.size + rng.below(3)
-    }
+    if rng.below(10) > 0 { meals[meal] = choosing / menu.size + rng.below(3) }
   }
 
   if rng.below(30) == 0 { meals["soup"] = rng.below(2) }
@@ -210,18 +215,26 @@ fn some_of(edit rng: Rng, take names: List<Text>) -> Set<Text> {
   Set.of(names.first_items(rng.below(names.size * 2)))
 }
 
-// If nearly every entry were refused, agreeing with the model would show very little.
-test "random logs have plenty of each action that's taken" {
-  has_calendar = each(false, true)
-  var rng = random.new(1), taken = List<Action>()
-  for _ in 0..40 {
+// An action, and the model's reasons to refuse it.
+data Verdict { action: Action, reasons: List<Refusal> }
+
+fn verdicts_in(log_count: Int, has_calendar: Bool = false) -> List<Verdict> {
+  var rng = random.new(1), verdicts = List<Verdict>()
+  for _ in 0..log_count {
     planned = plan(edit rng, has_calendar)
     entries = log(edit rng, planned)
     for i, reasons in model.objections(planned, entries) {
-      if reasons.is_empty() { taken.push(entries[i].action) }
+      verdicts.push(Verdict { action: entries[i].action, reasons })
     }
   }
 
+  verdicts
+}
+
+// If nearly every entry were refused, agreeing with the model would show very little.
+test "random logs have plenty of each action that's taken" {
+  verdicts = verdicts_in(40, has_calendar: each(false, true))
+  taken = verdicts.filter(verdict => verdict.reasons.is_empty()).map(verdict => verdict.action)
   expect taken.count(action => action is :count(_)) >= 400
   expect taken.count(action => action is :count(count) and count.meals is none) >= 50
   expect taken.count(action => action is :accept(_)) >= 20
@@ -230,34 +243,16 @@ test "random logs have plenty of each action that's taken" {
 }
 
 test "random logs have parts that are taken, and parts that are refused for their number" {
-  var rng = random.new(1), outcomes = List<List<Refusal>>()
-  for _ in 0..100 {
-    planned = plan(edit rng, has_calendar: false)
-    entries = log(edit rng, planned)
-    for i, reasons in model.objections(planned, entries) {
-      if entries[i].action is :accept_part(_) { outcomes.push(reasons) }
-    }
-  }
-
-  expect outcomes.count(reasons => reasons.is_empty()) >= 30
-  expect outcomes.count(reasons => reasons is [:part_too_small(_)]) >= 10
-  expect outcomes.count(reasons => reasons is [:part_too_large(_)]) >= 10
-  expect outcomes.count(reasons => reasons is [:more_choices_than_guests(..)]) >= 5
+  parts = verdicts_in(100).filter(verdict => verdict.action is :accept_part(_))
+  expect parts.count(verdict => verdict.reasons.is_empty()) >= 30
+  expect parts.count(verdict => verdict.reasons is [:part_too_small(_)]) >= 10
+  expect parts.count(verdict => verdict.reasons is [:part_too_large(_)]) >= 10
+  expect parts.count(verdict => verdict.reasons is [:more_choices_than_guests(..)]) >= 5
 }
 
 test "random logs have numbers to cook for that are right, and ones that are wrong" {
-  var rng = random.new(1), outcomes = List<List<Refusal>>()
-  for _ in 0..40 {
-    planned = plan(edit rng, has_calendar: false)
-    var entries = log(edit rng, planned)
-    add_cook_for(edit rng, planned, edit entries)
-    for i, reasons in model.objections(planned, entries) {
-      if entries[i].action is :acknowledge(seen) and seen.cook_for is not none {
-        outcomes.push(reasons)
-      }
-    }
-  }
-
-  expect outcomes.count(reasons => reasons.is_empty()) >= 50
-  expect outcomes.count(reasons => reasons is [:wrong_cook_for(..)]) >= 20
+  numbered = verdicts_in(40)
+    .filter(verdict => verdict.action is :acknowledge(seen) and seen.cook_for is not none)
+  expect numbered.count(verdict => verdict.reasons.is_empty()) >= 50
+  expect numbered.count(verdict => verdict.reasons is [:wrong_cook_for(..)]) >= 20
 }
