@@ -1,5 +1,5 @@
 #!/bin/sh
-# Adds the library to a new project, as its users do, and runs README.md's example there.
+# Adds the library to a new project, as its users do, and runs programs there that call it.
 set -eu
 
 library=$(cd "$(dirname "$0")/.." && pwd)
@@ -7,15 +7,21 @@ library=$(cd "$(dirname "$0")/.." && pwd)
 stet new caller tool empty > /dev/null
 cd caller
 stet add "$library" hotel/banquet
-awk '/^```/ { inside = ($0 == "```stet"); next } inside' "$library/README.md" > src/main.stet
 
-printed=$(stet run)
-expected="Lunch: 190
-An increase needs consent."
-[ "$printed" = "$expected" ] || { echo "expected '$expected', but got '$printed'"; exit 1; }
+# Runs the program that's on standard input, and expects it to print a line for each argument.
+expect_lines() {
+  cat > src/main.stet
+  printed=$(stet run)
+  expected=$(printf '%s\n' "$@")
+  [ "$printed" = "$expected" ] || { echo "expected '$expected', but got '$printed'"; exit 1; }
+}
+
+# README.md's example works as it's shown.
+awk '/^```/ { inside = ($0 == "```stet"); next } inside' "$library/README.md" |
+  expect_lines "Lunch: 190" "An increase needs consent."
 
 # A caller can also accept a part, both in a log and when it follows one function.
-cat > src/main.stet <<'END'
+expect_lines "210 210" <<'END'
 import hotel/banquet { Count, Entry, Function, FunctionPlan, Part, Plan, Terms }
 
 fn main() {
@@ -37,11 +43,9 @@ fn main() {
 }
 END
 
-printed=$(stet run)
-[ "$printed" = "210 210" ] || { echo "expected '210 210', but got '$printed'"; exit 1; }
-
 # It can give an original start and the number that a department saw, in both ways too.
-cat > src/main.stet <<'END'
+expect_lines "revision 1 says to cook for 230, not 200" \
+  "revision 1 says to cook for 230, not 320" <<'END'
 import hotel/banquet { Acknowledgment, Count, Entry, Function, FunctionPlan, Plan, Terms }
 
 fn main() {
@@ -65,8 +69,3 @@ fn main() {
   _ = banquet.replay(plan, log, at, (_, reason) => Console.print("{reason}"))
 }
 END
-
-printed=$(stet run)
-expected="revision 1 says to cook for 230, not 200
-revision 1 says to cook for 230, not 320"
-[ "$printed" = "$expected" ] || { echo "expected '$expected', but got '$printed'"; exit 1; }
