@@ -1,37 +1,109 @@
 # Banquet Guest Guarantees
 
-A library, with a small command, that replays a client's changing head counts through a hotel's
-tightening cutoffs. For each function of an event, it gives the number guaranteed, the number to
-cook for, the reduction still available, the deadlines ahead, the change that awaits the kitchen's
-consent, and the revisions that each department hasn't acknowledged. NOTES.md has the rules in
-detail.
+Wedding and conference clients change their guest counts right up to the day, and a hotel's contract
+limits how far they may. This program reads the contract's terms and a log of the changes. It
+reports how many guests the client has to pay for, how many meals to cook, and what still needs an
+answer. It's a small command, and a [library](#the-library) for other Stet programs.
+
+## A first example
+
+A client books a dinner for 200. In the last week (168 hours), the number that they pay for can fall
+by only 5%. In the last three days (72 hours), any increase needs the kitchen's consent. The kitchen
+cooks 3% extra. The client drops to 192 with five days to go, and then asks for 205 with two to go.
+[demo/dinner.json](demo/dinner.json) says all of that:
+
+```json
+{
+  "plan": {
+    "terms": {
+      "cutoffs": [{"hours_before": 168, "allowance_percent": 5}],
+      "consent_hours_before": 72,
+      "overset_percent": 3
+    },
+    "departments": ["kitchen"],
+    "functions": {
+      "Dinner": {"starts": "2027-06-12T18:00:00Z", "menu": ["beef", "fish"]}
+    }
+  },
+  "log": [
+    {"at": "2027-05-01T10:00:00Z", "function": "Dinner",
+     "action": {"count": {"id": "a", "guests": 200, "meals": {"beef": 120, "fish": 60}}}},
+    {"at": "2027-05-02T09:00:00Z", "function": "Dinner",
+     "action": {"acknowledge": {"department": "kitchen", "revision": 1}}},
+    {"at": "2027-06-07T10:00:00Z", "function": "Dinner",
+     "action": {"count": {"id": "b", "guests": 192}}},
+    {"at": "2027-06-10T10:00:00Z", "function": "Dinner",
+     "action": {"count": {"id": "c", "guests": 205}}}
+  ]
+}
+```
+
+From this folder, build the command, and ask how things stand on the day before the dinner:
+
+```sh
+stet build
+tmp/main demo/dinner.json --at 2027-06-11T12:00:00Z
+```
+
+This is the whole report:
+
+```text
+As of 2027-06-11T12:00:00Z
+
+Dinner, starting 2027-06-12T18:00:00Z
+  Guaranteed: 192 (192 expected)
+  Cook for: 198 (120 beef, 60 fish, 18 unassigned)
+  Reduction available: 2
+  Awaiting consent: guarantee 192 to 205 (count c, sent 2027-06-10T10:00:00Z)
+  Unacknowledged: kitchen (revision 2)
+    Revision                Issued  Expected  Guaranteed  Cook for  beef  fish
+           1  2027-05-01T10:00:00Z       200         200       206   120    60
+           2  2027-06-07T10:00:00Z       192         192       198   120    60
+```
+
+The client pays for 192. They could drop 10 guests in the last week and have dropped 8, so 2 are
+left. The 205 binds nobody until the kitchen accepts it. The kitchen has seen the numbers for 200,
+but not yet those for 192.
+
+## The words that it uses
+
+- A **function** is one gathering at an event, such as a lunch or a dinner. Each has its own
+  numbers.
+- A **count** is the client's number of guests for a function, with the meals that they have chosen.
+- The **guarantee** is the least number of guests that the client pays for.
+- A **cutoff** is a deadline after which the guarantee can fall only a little, or not at all. A
+  **period** runs from one cutoff to the next.
+- The **allowance** is how far the guarantee can fall in a period, in all. It's a percentage of the
+  guarantee that stood at the cutoff, and what's left of it is the **reduction available**. A count
+  that cuts more is still taken, but the guarantee falls only as far as it may, so fewer guests are
+  then **expected** than are guaranteed.
+- The **overset** is the spare meals. The number to **cook for** is the guarantee plus the overset,
+  however few guests are expected. The meals that nobody has chosen are **unassigned**.
+- A count is **late** once the deadline for consent has passed. If it would raise the guarantee or
+  any meal, it's a **request**, which waits for the kitchen's answer.
+- A **revision** is a numbered version of a function's numbers. Each **department**, such as the
+  kitchen or billing, **acknowledges** the revisions that it has seen.
 
 ## The command
 
-    stet build
-    tmp/main demo/wedding.json --at 2027-06-10T09:00:00Z
+    tmp/main [FILE] [--at TIME]
 
-The report begins like this, and goes on to the dinner's revisions and the other function:
-
-    As of 2027-06-10T09:00:00Z
-
-    Dinner, starting 2027-06-12T18:00:00Z
-      Guaranteed: 184 (184 expected)
-      Cook for: 189 (104 beef, 62 fish, 12 vegan, 11 unassigned)
-      Reduction available: 0
-      Awaiting consent: guarantee 184 to 190, vegan 12 to 18 (count d6, sent 2027-06-10T08:00:00Z)
-      Unacknowledged: service (revisions 4 to 5), billing (revisions 1 to 5)
-
-With no file it reads standard input, and with no `--at` it reports as of now. An entry that's
-refused is named on standard error, as in `log[0]` for the first, and the report is made without it.
-The exit code is then 1. It's 2 for input that can't be used, and 3 if the report couldn't be
-written. The message about a mistake in a function's plan names that function.
+With no file it reads standard input, and with no `--at` it reports as of now. An entry of the log
+that breaks a rule is refused. It's named on standard error, as in `log[0]` for the first, and the
+report is made without it. The exit code is then 1. It's 2 for input that can't be used, and 3 if
+the report couldn't be written. The message about a mistake in a function's plan names that
+function.
 
 ## The input
 
-[demo/wedding.json](demo/wedding.json) shows an event with deadlines in hours. Times are RFC 3339,
-with any offset, and are printed in UTC unless there's a [calendar](#business-days). The `plan` has
-the departments, the functions with their menus, and these terms:
+The file has a `plan` and a `log`. [demo/wedding.json](demo/wedding.json) is a longer example, with
+two functions and three cutoffs, and [NOTES.md](NOTES.md) has the finer rules that this page leaves
+out. Times are RFC 3339, with any offset, and are printed in UTC unless there's a
+[calendar](#business-days).
+
+### The plan
+
+The `plan` has the departments, the functions with their menus, and these terms:
 
 | Term | Meaning |
 |-|-|
@@ -39,13 +111,18 @@ the departments, the functions with their menus, and these terms:
 | `consent_hours_before` | From then on, a higher guarantee or more of any meal needs the kitchen's consent. With 0, nothing does, unless the function is postponed. |
 | `overset_percent` | The spare meals to cook on top of the guarantee, which is 0 if it's left out. |
 
+An entry that's dated exactly at a deadline is still in time.
+
 A function may have its own `terms`. They replace the plan's altogether, so an overset that they
 leave out is 0. All terms have to be valid, even those that no function uses.
 
 The command doesn't take a menu on which a meal's name is empty or "unassigned", ignoring capitals
 and any spaces around it, since the report would be unclear. The library takes any name.
 
-The `log` lists what happened, in the order it was received. Each entry has one of these actions:
+### The log
+
+The `log` lists what happened, in the order it was received. Each entry gives its time as `at`, its
+`function`, and one of these as its `action`:
 
 | Action | Meaning |
 |-|-|
@@ -84,9 +161,9 @@ Only acknowledgments are taken once a function has started.
 
 ## Changing the file
 
-The hotel dates each entry when it receives it, and those dates are trusted. A mistyped date or
-number is put right by correcting that entry in the log. A second count wouldn't undo it, since
-every fall uses allowance, even one that undoes a rise.
+The hotel dates each entry when it receives it. Those dates are trusted, and a count takes effect at
+its date. A mistyped date or number is put right by correcting that entry in the log. A second count
+wouldn't undo it, since every fall uses allowance, even one that undoes a rise.
 
 After an edit to an entry, the terms or the calendar, every revision is worked out afresh. An
 acknowledgment that gives `cook_for` is refused if its revision's number to cook for has changed.
@@ -155,7 +232,7 @@ With `--at 2027-06-01T13:00:00Z`, its report begins:
   place of `hours_before`. The deadline for consent has the same two forms.
 - The days count back from the local date of the start, which itself never counts. If the clocks
   show the time twice, it's the second. If they skip it, it moves forward by the length of the jump.
-  Hours are still elapsed hours, and an entry exactly at a deadline is in time.
+  Hours are still elapsed hours.
 - A list may mix both kinds of cutoff. Each allows no more than the one before it, and is later than
   the last of its own kind. For each function, a cutoff is ignored if one that's listed after it
   falls at the same moment or earlier.
@@ -173,7 +250,8 @@ Add it to your project with `stet add DIR hotel/banquet`, where DIR is this fold
 [`Function`](src/function.stet). Neither reads the clock or any file. A `Count` and a call of
 `Function.submit` can both leave out `meals`. To accept a part, log
 `:accept_part(Part { id, guests })`, or call `Function.accept_part(at, id, guests)`. An
-`Acknowledgment` and a call of `Function.acknowledge` can both give `cook_for`.
+`Acknowledgment` and a call of `Function.acknowledge` can both give `cook_for`. In `Numbers`, the
+number to cook for is called `prepare`.
 
 A `Status` has the deadlines ahead as `next_cutoff` and `consent_needed`, with or without a calendar,
 and a `Function` has methods of those names. `Function.new` takes the calendar after the terms, and
@@ -216,13 +294,34 @@ fn main() {
 
 ## What's proved and what's tested
 
-Every proof takes the log on trust. So a backdated count can get around a cutoff or the kitchen's
-consent. A count that's dated after the report can block a reduction that the report shows. And if
-you [change the file](#changing-the-file), the acknowledgments and answers stay, so a department can
-seem to have acknowledged or accepted numbers that it never saw.
+What's proved has been checked by Stet for every plan and log that there could be. What's only
+tested has been tried on many examples, so a mistake there is unlikely, but possible.
+
+It's proved that:
+
+- Several small reductions never add up to more than the allowance, and the client gets all of the
+  reduction that's available.
+- A late increase binds the kitchen only after it accepts, and only to what it accepted.
+- The chosen and unassigned meals add up exactly to the number to cook for, which is never less than
+  the client pays for.
+- A change to the numbers stays on a department's list until that department acknowledges it.
+- An entry that's refused changes nothing, and is always reported.
+
+Reading the file and writing the report are only tested. So is most of the work of turning "by noon,
+three business days before" into an exact time.
+
+**Every proof takes the log on trust.** So a backdated count can get around a cutoff or the
+kitchen's consent. A count that's dated after the report can block a reduction that the report
+shows. And if you [change the file](#changing-the-file), the acknowledgments and answers stay, so a
+department can seem to have acknowledged or accepted numbers that it never saw.
+
+The rest of this section gives the details.
+
+### Each function
 
 These are proved of each function, for any counts, answers and acknowledgments.
-[src/rules.stet](src/rules.stet) says exactly which entries are taken, and what each one does.
+[src/rules.stet](src/rules.stet) says exactly which entries are taken, and what each one does, and
+[src/promises.stet](src/promises.stet) checks much of that a second way.
 
 - The falls of the guarantee in one period never add up to more than that period's allowance.
 - Of the cutoffs that have passed, the last one listed is in force, so an earlier one never comes
@@ -259,7 +358,9 @@ These are proved of each function, for any counts, answers and acknowledgments.
 - A `Function` shows no reduction as available at a time when it would refuse any count.
 - An entry that's refused changes nothing, and no entry changes another function.
 
-Those rules hold wherever the deadlines fall. These are proved of finding a deadline:
+### Deadlines
+
+The rules above hold wherever the deadlines fall. These are proved of finding a deadline:
 
 - Counting back from a date ends on a business day, just that many business days earlier, and adding
   holidays never makes it end on a later date.
@@ -270,6 +371,8 @@ Those rules hold wherever the deadlines fall. These are proved of finding a dead
 The rest is only tested: taking the hours, days and time from the terms, the start's local date,
 which dates are business days, and the moment that a local time stands for. That includes a test
 around every zone's clock changes from 1800 to 2059.
+
+### A whole event
 
 These are proved of `replay`, for any plan, log and time:
 
@@ -289,6 +392,8 @@ These are proved of `replay`, for any plan, log and time:
 
 `replay` does all of that before it calls your `on_refusal`, so those proofs don't depend on it.
 
+### The command's own work
+
 It's proved that the command, once it has read its input, writes a line to standard error for every
 refused entry, and names no other as refused. That proof also covers the loop in `replay` that calls
 `on_refusal`, though only as the command uses it. The reasons, the order of the lines, and that none
@@ -299,6 +404,8 @@ exit codes are only tested, and no proof rules out a panic there. Ranges, the fo
 the order of cutoffs, the meals' names and that business days have a calendar are checked at run
 time.
 
+### The tests
+
 The tests also compare replays with a plain model, on random logs, calendars, terms, functions, menus
 and departments. They run the built command on 200,000 counts and as many refusals, and under several
-machine zones, and run the library's example from another project.
+machine zones. They also run this page's first example, and the library's from another project.
